@@ -1,0 +1,23 @@
+// A wall, a pipe or a window, with a fluid on each side. These are all the numbers on a card.
+import ./materials { Material, Medium }
+
+// The three things that heat has to cross, which are also the three piles.
+pub table Part | title: Str      | phrase: Str {
+  inner        | "Inner surface" | "the inner surface"
+  layers       | "Solid layers"  | "the solid layers"
+  outer        | "Outer surface" | "the outer surface"
+}
+
+// A length or a coefficient. The bounds keep every resistance finite and above zero.
+pub type Measure = F64 where 0.01 <= it <= 100000.0
+pub type Celsius = Int where -273 <= it <= 3000
+
+pub type Shape = flat | pipe(bore_mm: Measure)
+
+// h is the surface coefficient in W/m²·K.
+pub data Fluid { medium: Medium, celsius: Celsius, h: Measure }
+pub data Layer { material: Material, mm: Measure }
+
+// The layers run from the inside to the outside.
+pub data Assembly { shape: Shape, inner: Fluid, layers: List<Layer>, outer: Fluid }
+  where layers.size > 0 and inner.celsius != outer.celsius

@@ -1,0 +1,86 @@
+// Steady heat flow through resistances in series. A flat assembly is worked out for one square
+// meter, and a pipe for one meter of its length.
+import math { tau }
+import ./assembly { Assembly, Layer, Part, Shape }
+
+pub data Resistances { inner: F64, layers: F64, outer: F64 }
+
+pub fn Resistances.at(self, part: Part) -> F64 {
+  match part {
+    :inner => @inner
+    :layers => @layers
+    :outer => @outer
+  }
+}
+
+pub fn Resistances.total(self) -> F64 { @inner + @layers + @outer }
+
+pub fn Resistances.larger_surface(self) -> Part {
+  if @inner >= @outer { :inner } else { :outer }
+}
+
+pub fn Resistances.largest(self) -> Part {
+  surface = @larger_surface()
+  if @layers >= @at(surface) { :layers } else { surface }
+}
+
+pub fn resistances(assembly: Assembly) -> Resistances {
+  Resistances {
+    inner: surface_resistance(assembly.shape, assembly.inner.h, 0.0),
+    layers: layer_resistances(assembly).sum(),
+    outer: surface_resistance(assembly.shape, assembly.outer.h, thickness_mm(assembly.layers)),
+  }
+}
+
+// Every resistance in turn: the inner surface, each layer, and the outer surface.
+pub fn series(assembly: Assembly) -> List<F64> {
+  parts = resistances(assembly)
+  var steps = layer_resistances(assembly)
+  steps.insert(0, parts.inner)
+  steps.push(parts.outer)
+  steps
+}
+
+// The watts that flow outward, which are negative if the outside is the hotter.
+pub fn flow(assembly: Assembly) -> F64 {
+  F64(assembly.inner.celsius - assembly.outer.celsius) / resistances(assembly).total()
+}
+
+// The temperatures of the inner fluid, each face of the layers, and the outer fluid.
+pub fn temperatures(assembly: Assembly) -> List<F64> {
+  watts = flow(assembly)
+  var celsius = F64(assembly.inner.celsius)
+  var found: List<F64> = [celsius]
+  for resistance in series(assembly) {
+    celsius -= watts * resistance
+    found.push(celsius)
+  }
+
+  found
+}
+
+pub fn thickness_mm(layers: [Layer]) -> F64 { layers.sum(layer => layer.mm) }
+
+fn layer_resistances(assembly: Assembly) -> List<F64> {
+  List.filled_by(assembly.layers.size, at => {
+    layer_resistance(assembly.shape, assembly.layers[at], thickness_mm(assembly.layers[..at]))
+  })
+}
+
+// A depth is measured outward from the inner face.
+fn surface_resistance(shape: Shape, h: F64, depth_mm: F64) -> F64 {
+  match shape {
+    :flat => 1.0 / h
+    :pipe(bore_mm) => 1.0 / (h * tau * (bore_mm / 2.0 + depth_mm) / 1000.0)
+  }
+}
+
+fn layer_resistance(shape: Shape, layer: Layer, depth_mm: F64) -> F64 {
+  match shape {
+    :flat => layer.mm / 1000.0 / layer.material.k
+    :pipe(bore_mm) => {
+      radius_mm = bore_mm / 2.0 + depth_mm
+      ((radius_mm + layer.mm) / radius_mm).ln() / (tau * layer.material.k)
+    }
+  }
+}
