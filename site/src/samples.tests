@@ -1,5 +1,6 @@
-// Assemblies that several test files share, small enough to work out by hand.
+// Assemblies and cards that several test files share, small enough to work out by hand.
 import ./assembly { Assembly, Celsius, Fluid, Layer, Measure }
+import ./card { Card }
 
 pub fn fluid(celsius: Celsius, h: Measure) -> Fluid {
   Fluid { medium: if h < 200.0 { :moving_air } else { :flowing_water }, celsius, h }
@@ -33,4 +34,25 @@ pub fn pane(inner_h: Measure, mm: Measure, outer_h: Measure) -> Assembly {
     layers: [Layer { material: :glass, mm }],
     outer: fluid(0, outer_h),
   }
+}
+
+pub fn card_for(assembly: Assembly, title: Str = "Sample") -> Card {
+  kind: card.Kind = if assembly.shape is :flat { :wall } else { :pipe }
+  Card.of(title, kind, assembly) else panic("the sample is a near tie")
+}
+
+// It's thick, but its resistances are 0.025, 0.004 and 0.125.
+pub fn vault_door() -> Assembly {
+  Assembly { ..pane(40.0, 1.0, 8.0), layers: [Layer { material: :steel, mm: 180.0 }] }
+}
+
+// It's a poor conductor, but its resistances are 0.125, 0.002 and 0.02.
+pub fn tent() -> Assembly {
+  Assembly { ..pane(8.0, 1.0, 50.0), layers: [Layer { material: :nylon, mm: 0.5 }] }
+}
+
+// Its outer h is the lower, but its resistances are 3.98, 0.02 and 1.14.
+pub fn capillary() -> Assembly {
+  layers: List<Layer> = [Layer { material: :stainless, mm: 3.0 }]
+  Assembly { ..pane(80.0, 1.0, 40.0), shape: :pipe(1.0), layers }
 }

@@ -1,0 +1,39 @@
+// The mistaken rules that students sort by, and where each would file a card.
+import ./assembly { Assembly, Part }
+import ./card { Card }
+import ./heat
+
+const thick_mm = 20.0
+const insulating_k = 0.3
+
+// They're in order of how likely they are for a student that we know nothing about.
+pub type Mistake = thickest | insulator | only_solids | lowest_h | highest_h | hot_side | flat_pipe
+
+// Each mistake gets one thing wrong and the rest right, as a student usually does. Someone who
+// goes by thickness, for example, still has to choose a surface when the wall is thin.
+pub fn Mistake.pick(self, card: Card) -> Part {
+  assembly = card.assembly
+  (inner, outer) = (assembly.inner, assembly.outer)
+  match self {
+    :thickest => layers_if(card, assembly.layers.any(layer => layer.mm >= thick_mm))
+    :insulator => layers_if(card, assembly.layers.any(layer => layer.material.k <= insulating_k))
+    :only_solids => :layers
+    :lowest_h => side_with_more(card, -inner.h, -outer.h)
+    :highest_h => unless_layers(card, side_with_more(card, inner.h, outer.h))
+    :hot_side => unless_layers(card, side_with_more(card, F64(inner.celsius), F64(outer.celsius)))
+    :flat_pipe => heat.resistances(Assembly { ..assembly, shape: :flat }).largest()
+  }
+}
+
+fn layers_if(card: Card, blames_layers: Bool) -> Part {
+  if blames_layers { :layers } else { heat.resistances(card.assembly).larger_surface() }
+}
+
+fn unless_layers(card: Card, surface: Part) -> Part {
+  if card.answer() == :layers { :layers } else { surface }
+}
+
+fn side_with_more(card: Card, inner: F64, outer: F64) -> Part {
+  if inner == outer { return heat.resistances(card.assembly).larger_surface() }
+  if inner > outer { :inner } else { :outer }
+}
