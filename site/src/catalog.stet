@@ -215,6 +215,22 @@ const pipes: List<Scene> = [
     layers: [(:silicone, 3.0, 5.0)],
   },
   Scene {
+    title: "Glass capillary",
+    kind: :pipe,
+    bore: (0.8, 1.2),
+    inner: (:oil, 15),
+    outer: (:blown_air, 90),
+    layers: [(:glass, 2.5, 3.0)],
+  },
+  Scene {
+    title: "Pneumatic pilot line",
+    kind: :pipe,
+    bore: (2.0, 3.0),
+    inner: (:rushing_air, 10),
+    outer: (:wind, 40),
+    layers: [(:stainless, 4.0, 5.0)],
+  },
+  Scene {
     title: "Garden hose",
     kind: :pipe,
     bore: (12.0, 20.0),

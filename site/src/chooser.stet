@@ -1,0 +1,74 @@
+// Builds a hand a card at a time, always taking the card that would reveal the most.
+import random { Rng }
+import ./assembly { Part }
+import ./card { Card }
+import ./catalog
+import ./dealer
+import ./mistakes { Mistake }
+
+// Offering only some of the scenes keeps the most revealing few from being in every hand.
+const scenes_offered = 22
+
+// `picks` has the pile that each mistake chooses, and then the correct one.
+data Candidate { card: Card, answer: Part, picks: List<Part> }
+
+// Two rules, by their places in `picks`, and how much it's worth to tell them apart once more.
+data Pair { one: Int, other: Int, worth: F64 }
+
+fn Candidate.separates(self, pair: Pair) -> Bool { @picks[pair.one] != @picks[pair.other] }
+
+pub fn propose(edit rng: Rng, suspects: [Mistake], recent: [Text]) -> List<Card> {
+  var candidates = draw_candidates(edit rng), pairs = rule_pairs(suspects)
+  var room = draw_pile_sizes(edit rng), chosen = List<Card>()
+  loop {
+    best = candidates.max_by(it => worth(it, pairs, recent)) else break
+    for edit pair in pairs {
+      if best.separates(pair) { pair.worth /= 3.0 }
+    }
+
+    room[Int(best.answer)] -= 1
+    candidates.retain(it => it.card.title != best.card.title and room[Int(it.answer)] > 0)
+    chosen.push(best.card)
+  }
+
+  rng.shuffle(edit chosen)
+  chosen
+}
+
+// The piles needn't come out even, so the last card can't be filed by counting the others.
+fn draw_pile_sizes(edit rng: Rng) -> List<Int> {
+  var sizes = List.filled(Part.all.size, dealer.least_pile)
+  while sizes.sum() < dealer.hand_size { sizes[rng.below(sizes.size)] += 1 }
+  sizes
+}
+
+fn draw_candidates(edit rng: Rng) -> List<Candidate> {
+  var candidates = List<Candidate>()
+  for scene in rng.sample(catalog.scenes, scenes_offered) {
+    card = scene.draw(edit rng) else continue
+    picks = Mistake.all.map(mistake => mistake.pick(card)) + [card.answer()]
+    candidates.push(Candidate { card, answer: card.answer(), picks })
+  }
+
+  candidates
+}
+
+// The unlikely mistakes keep a little weight, so that a new one can still come to light.
+fn rule_pairs(suspects: [Mistake]) -> List<Pair> {
+  (likely, unlikely) = (3.0, 1.0)
+  weights = Mistake.all.map(it => if suspects.has(it) { likely } else { unlikely }) + [likely]
+  var pairs = List<Pair>()
+  for one in 0..weights.size {
+    for other in 0..one {
+      pairs.push(Pair { one, other, worth: weights[one] * weights[other] })
+    }
+  }
+
+  pairs
+}
+
+// A card is worth less if the student has just seen its scene.
+fn worth(candidate: Candidate, pairs: [Pair], recent: [Text]) -> F64 {
+  total = pairs.sum(pair => if candidate.separates(pair) { pair.worth } else { 0.0 })
+  if recent.has(candidate.card.title) { total / 3.0 } else { total }
+}

@@ -1,0 +1,51 @@
+// Deals hands that tell the likeliest mistakes apart. chooser.stet proposes a hand, and a check
+// here decides whether it will do.
+import random
+import ./assembly { Part }
+import ./card { Card, Kind }
+import ./chooser
+import ./mistakes { Mistake }
+
+pub const hand_size = 9
+pub const least_pile = 2
+const suspect_count = 3
+const max_tries = 2000
+
+// `ranking` has the likeliest mistake first. The scenes in `recent` are avoided where possible.
+pub fn deal(seed: Int, ranking: [Mistake], recent: [Text] = []) -> List<Card> {
+  spec likeliest = ranking[..min(3, ranking.size)]
+  claim result.size == 9
+  claim every mistake in likeliest {
+    result.count(card => mistake.pick(card) != card.answer()) >= 2
+  }
+
+  claim every one in likeliest {
+    every other in likeliest {
+      one == other or result.count(card => one.pick(card) != other.pick(card)) >= 2
+    }
+  }
+
+  suspects = ranking[..min(suspect_count, ranking.size)]
+  var rng = random.new(seed)
+  for _ in 0..max_tries {
+    cards = chooser.propose(edit rng, suspects, recent)
+    if cards.size == hand_size and separates(cards, suspects) and is_varied(cards) { return cards }
+  }
+
+  panic("no hand tells these mistakes apart")
+}
+
+// It takes two cards to separate two rules, so that one slip can't pass for the other rule.
+fn separates(cards: [Card], suspects: [Mistake]) -> Bool {
+  suspects.all(one => {
+    cards.count(card => one.pick(card) != card.answer()) >= 2
+      and suspects.all(
+        other => one == other or cards.count(card => one.pick(card) != other.pick(card)) >= 2
+      )
+  })
+}
+
+fn is_varied(cards: [Card]) -> Bool {
+  Kind.all.all(kind => cards.any(card => card.kind == kind))
+    and Part.all.all(part => cards.count(card => card.answer() == part) >= least_pile)
+}
