@@ -21,3 +21,5 @@ pub data Layer { material: Material, mm: Measure }
 // The layers run from the inside to the outside.
 pub data Assembly { shape: Shape, inner: Fluid, layers: List<Layer>, outer: Fluid }
   where layers.size > 0 and inner.celsius != outer.celsius
+
+pub fn Assembly.is_hot_inside(self) -> Bool { @inner.celsius > @outer.celsius }
