@@ -16,7 +16,7 @@
   --lift: 0 1px 2px #2a160a14, 0 4px 14px #2a160a12;
 }
 
-body { background: var(--paper) }
+html, body { background: var(--paper) }
 
 h1, h2, h3, p, header, footer, figure { margin: 0 }
 h1, h2, h3 { font-family: var(--font-heading); letter-spacing: -0.005em }

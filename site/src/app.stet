@@ -1,22 +1,28 @@
-import ./card_face { CardFace, Givens }
-import ./dealer
-import ./mistakes { Mistake }
-import ./section { Section }
+import widgets/tooltips
+import ./board { Board }
 import ./textures { Patterns }
 
-var cards = dealer.deal(Random.below(1_000_000_000), Mistake.all)
-
 view Page() {
-  <main class="flow">
+  <div class="page">
+    <header class="masthead">
+      <h1><img src="/icon.svg" alt=""/>"What Slows the Heat"</h1>
+    </header>
+    <main><Question/><Board/></main>
     <Patterns/>
-    <h1>"What Slows the Heat"</h1>
-    <div class="columns">
-      for card in @cards key card.title {
-        <CardFace card={card}>
-          <Section assembly={card.assembly}/>
-          <Givens assembly={card.assembly}/>
-        </CardFace>
-      }
-    </div>
-  </main>
+    <tooltips.Tooltips/>
+  </div>
+}
+
+view Question() {
+  <div class="question">
+    <h2>"Which part resists the heat most?"</h2>
+    <p>
+      "Heat has to cross a surface, then the solid layers, then another surface. File each card "
+      "under the one that holds it back most, and find out what rule you've really been using."
+    </p>
+    <p class="units">
+      <span><i>"h"</i> " is a surface coefficient, in W/m²·K. "</span>
+      <span><i>"k"</i> " is a conductivity, in W/m·K."</span>
+    </p>
+  </div>
 }

@@ -7,7 +7,7 @@
   box-shadow: var(--lift);
 }
 
-h3 { padding: 0.65rem 2.2rem 0.55rem 0.75rem; font-size: 1.05rem; line-height: 1.2 }
+h3 { padding: 0.65rem 2.2rem 0.55rem var(--title-indent, 0.75rem); font-size: 1.05rem; line-height: 1.2 }
 .bore { margin-bottom: 0.25rem; color: var(--muted-foreground) }
 .bore b { color: var(--foreground) }
 .givens { padding: 0.6rem 0.75rem; font-size: 0.83rem }

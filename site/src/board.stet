@@ -1,0 +1,83 @@
+// The deck and the three piles, while a hand is being sorted.
+import icons { Icon }
+import extra/sortable
+import ./assembly { Part }
+import ./card_face { CardFace, Givens }
+import ./pile { Pile }
+import ./section { Section }
+import ./study
+
+// The board's first list is the top of the deck, and the piles follow it.
+fn drop_card(move: sortable.Move<Int>) {
+  if move.to.list == 0 {
+    study.put_back(move.id)
+  } else {
+    study.file(move.id, Part.all[move.to.list - 1], before: move.before)
+  }
+}
+
+pub view Board() {
+  live titles = study.hand.placements.map(placement => placement.card.title)
+  live top_card = study.deck.filter(index => index == study.deck.first())
+  live lists = [@top_card] + Part.all.map(part => study.hand.cards_in(part))
+  live board =
+    sortable.board(@lists, index => index, index => @titles[index], on.move: drop_card(value))
+
+  <div class="board" class.holding={@board.holding is not none}>
+    <section class="deck" class.stacked={study.deck.size > 1} class.spent={study.deck.is_empty()}>
+      <header>
+        <h2>"Your cards"</h2>
+        <p role="status">"{study.deck.size} of {@titles.size} left to file"</p>
+      </header>
+      <sortable.Column board={@board} index={0} label="Deck" class="cards">
+        view row(index) { <LooseCard index={index}/> }
+      </sortable.Column>
+      if not study.deck.is_empty() { <FileButtons/> }
+    </section>
+    for at, part in Part.all key part {
+      <Pile
+        part={part}
+        shows_hint={@board.rows(at + 1).is_empty() and @board.planned?.to.list != at + 1}
+      >
+        <sortable.Column board={@board} index={at + 1} label={part.title} class="cards">
+          view row(index) { <LooseCard index={index}/> }
+        </sortable.Column>
+      </Pile>
+    }
+  </div>
+}
+
+view LooseCard(index: Int) {
+  placement = study.hand.placements.get(index) else return
+  card = placement.card
+
+  <CardFace card={card}>
+    <Section assembly={card.assembly}/>
+    <Givens assembly={card.assembly}/>
+    if placement.pile is not none {
+      <button
+        class="put-back ghost icon small"
+        aria-label="Put back {card.title}"
+        data-tip="Put back in the deck"
+        on.click={study.put_back(index)}
+      >
+        <Icon name={icons.undo_2}/>
+      </button>
+    }
+  </CardFace>
+}
+
+view FileButtons() {
+  <div class="file-buttons" role="group" aria-labelledby="file-prompt">
+    <p id="file-prompt">"Drag the card to a pile, or choose here."</p>
+    for part in Part.all {
+      <button
+        class="part-{part.name}"
+        aria-label="File under {part.title}"
+        on.click={study.file_top_card(part)}
+      >
+        {part.title}
+      </button>
+    }
+  </div>
+}

@@ -1,0 +1,55 @@
+import test_tabs { BrowserTab, css, open_tab, wait }
+import ./pupil { file_all, titles_in }
+
+with test_tabs
+
+fn carry_top_card(tab: BrowserTab, to: Str) {
+  tab.point_at(css(".deck .face"), 140.0, 80.0)
+  tab.pointer_down()
+  tab.point_at(css(to), 100.0, 60.0)
+  wait(100ms)
+  tab.point_at(css(to), 140.0, 80.0)
+  wait(100ms)
+}
+
+test "the buttons file the top card, and the newest lies on top" {
+  tab = open_tab("/")
+  expect tab.is_visible("9 of 9 left to file")
+  cards = file_all(tab, _ => 2)
+  expect titles_in(tab, ".pile.part-outer") == cards.map(card => card.title).reversed()
+  expect cards.size == 9 and tab.is_visible("0 of 9 left to file")
+}
+
+test "a card is dragged to a pile, on to another, and back to the deck" {
+  tab = open_tab("/")
+  top = titles_in(tab, ".deck")
+  carry_top_card(tab, ".pile.part-inner ul")
+  tab.pointer_up()
+  wait(1s)
+  expect titles_in(tab, ".pile.part-inner") == top and tab.is_visible("8 of 9 left to file")
+  tab.drag(css(".pile.part-inner .face"), css(".pile.part-outer ul"))
+  wait(1s)
+  expect titles_in(tab, ".pile.part-outer") == top and titles_in(tab, ".pile.part-inner") == []
+  tab.drag(css(".pile.part-outer .face"), css(".deck ul"))
+  wait(1s)
+  expect titles_in(tab, ".deck") == top and tab.is_visible("9 of 9 left to file")
+}
+
+test "Escape abandons a drag" {
+  tab = open_tab("/")
+  top = titles_in(tab, ".deck")
+  carry_top_card(tab, ".pile.part-layers ul")
+  tab.press("escape")
+  tab.pointer_up()
+  wait(1s)
+  expect titles_in(tab, ".deck") == top and tab.is_visible("9 of 9 left to file")
+}
+
+test "a card that's put back comes up next" {
+  tab = open_tab("/")
+  top = titles_in(tab, ".deck")
+  tab.click("File under Solid layers")
+  tab.click("File under Inner surface")
+  tab.click("Put back {top[0]}")
+  expect titles_in(tab, ".deck") == top and titles_in(tab, ".pile.part-layers") == []
+}

@@ -1,0 +1,71 @@
+// A student for the page tests, who knows only what's on the screen. The sums are written out again
+// here on purpose, so that they share nothing with heat.stet.
+import test_tabs { BrowserTab, css }
+
+pub const piles: List<Text> = ["Inner surface", "Solid layers", "Outer surface"]
+
+// Each layer is its millimeters and its k.
+pub data Printed {
+  title: Text,
+  bore: F64?,
+  inner_h: F64,
+  layers: List<(F64, F64)>,
+  outer_h: F64,
+  temperatures: List<F64>,
+}
+
+// The number that each match begins with.
+pub fn numbers_at(tab: BrowserTab, selector: Str) -> List<F64> {
+  tab.texts(css(selector)).map(text => {
+    digits = text.cut(' ').0.replace("−", "-").replace("°", "").replace("%", "").replace(",", "")
+    digits.to_float() else panic("that isn't a number")
+  })
+}
+
+pub fn titles_in(tab: BrowserTab, selector: Str) -> List<Text> { tab.texts(css("{selector} h3")) }
+
+pub fn read_top_card(tab: BrowserTab) -> Printed {
+  Printed {
+    title: titles_in(tab, ".deck")[0],
+    bore: numbers_at(tab, ".deck .bore b").first(),
+    inner_h: numbers_at(tab, ".deck .given.part-inner b")[0],
+    layers: numbers_at(tab, ".deck .given.part-layers b").chunks(2).map(pair => (pair[0], pair[1])),
+    outer_h: numbers_at(tab, ".deck .given.part-outer b")[0],
+    temperatures: numbers_at(tab, ".deck .reading b"),
+  }
+}
+
+pub fn Printed.resistances(self) -> List<F64> {
+  bore =
+    @bore else return [1.0 / @inner_h, @layers.sum(((mm, k)) => 0.001 * mm / k), 1.0 / @outer_h]
+
+  var diameter = bore, solid = 0.0
+  for (mm, k) in @layers {
+    solid += (1.0 + 2.0 * mm / diameter).ln() / (6.2831853 * k)
+    diameter += 2.0 * mm
+  }
+
+  [318.309886 / (@inner_h * bore), solid, 318.309886 / (@outer_h * diameter)]
+}
+
+pub fn Printed.right_pile(self) -> Int {
+  parts = @resistances()
+  [0, 1, 2].max_by(at => parts[at]) else panic("there are three parts")
+}
+
+pub fn Printed.pile_by_thickness(self) -> Int {
+  parts = @resistances()
+  if @layers.any(((mm, _)) => mm >= 20.0) { 1 } else if parts[0] >= parts[2] { 0 } else { 2 }
+}
+
+// Files the rest of the deck, and returns its cards in the order that they came.
+pub fn file_all(tab: BrowserTab, choose: fn(Printed) -> Int) -> ignorable List<Printed> {
+  var cards = List<Printed>()
+  while tab.count(css(".deck h3")) > 0 {
+    card = read_top_card(tab)
+    tab.click("File under {piles[choose(card)]}")
+    cards.push(card)
+  }
+
+  cards
+}
