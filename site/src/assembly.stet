@@ -23,3 +23,6 @@ pub data Assembly { shape: Shape, inner: Fluid, layers: List<Layer>, outer: Flui
   where layers.size > 0 and inner.celsius != outer.celsius
 
 pub fn Assembly.is_hot_inside(self) -> Bool { @inner.celsius > @outer.celsius }
+
+// The degrees between the two fluids.
+pub fn Assembly.difference(self) -> F64 { F64((@inner.celsius - @outer.celsius).abs()) }
