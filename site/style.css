@@ -21,6 +21,8 @@ html, body { background: var(--paper) }
 h1, h2, h3, p, header, footer, figure { margin: 0 }
 h1, h2, h3 { font-family: var(--font-heading); letter-spacing: -0.005em }
 
+button.primary { min-height: 2.75rem; padding-inline: 1.3rem; font-size: 1rem }
+
 sub { line-height: 0 }
 
 /* Each part keeps its color wherever it's mentioned or drawn. */

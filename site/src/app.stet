@@ -1,5 +1,7 @@
 import widgets/tooltips
 import ./board { Board }
+import ./review { Review }
+import ./study
 import ./textures { Patterns }
 
 view Page() {
@@ -7,7 +9,9 @@ view Page() {
     <header class="masthead">
       <h1><img src="/icon.svg" alt=""/>"What Slows the Heat"</h1>
     </header>
-    <main><Question/><Board/></main>
+    <main>
+      if study.hand.is_marked { <Review hand={study.hand}/> } else { <Question/><Board/> }
+    </main>
     <Patterns/>
     <tooltips.Tooltips/>
   </div>

@@ -32,7 +32,7 @@ pub view Board() {
       <sortable.Column board={@board} index={0} label="Deck" class="cards">
         view row(index) { <LooseCard index={index}/> }
       </sortable.Column>
-      if not study.deck.is_empty() { <FileButtons/> }
+      if study.deck.is_empty() { <HandIn/> } else { <FileButtons/> }
     </section>
     for at, part in Part.all key part {
       <Pile
@@ -79,5 +79,12 @@ view FileButtons() {
         {part.title}
       </button>
     }
+  </div>
+}
+
+view HandIn() {
+  <div class="hand-in">
+    <p>"Every card is filed. You can still move them, but a hand is marked only once."</p>
+    <button class="primary" autofocus on.click={study.mark()}>"Mark my sort"</button>
   </div>
 }

@@ -15,6 +15,8 @@ pub fn Resistances.at(self, part: Part) -> F64 {
 
 pub fn Resistances.total(self) -> F64 { @inner + @layers + @outer }
 
+pub fn Resistances.share(self, part: Part) -> F64 { @at(part) / @total() }
+
 pub fn Resistances.larger_surface(self) -> Part {
   if @inner >= @outer { :inner } else { :outer }
 }

@@ -48,6 +48,14 @@ pub fn Printed.resistances(self) -> List<F64> {
   [318.309886 / (@inner_h * bore), solid, 318.309886 / (@outer_h * diameter)]
 }
 
+// The degrees lost across each part, going outward.
+pub fn Printed.drops(self) -> List<F64> {
+  parts = @resistances()
+  parts.map(part => (@temperatures[0] - @temperatures[1]) * part / parts.sum())
+}
+
+pub fn Printed.selector(self) -> Text { ".face[aria-label=\"{@title}\"]" }
+
 pub fn Printed.right_pile(self) -> Int {
   parts = @resistances()
   [0, 1, 2].max_by(at => parts[at]) else panic("there are three parts")

@@ -17,3 +17,5 @@ pub fn file_top_card(part: Part) {
 }
 
 pub fn put_back(index: Int) { @hand.file(index, none, before: @deck.first()) }
+
+pub fn mark() { _ = @hand.mark() }

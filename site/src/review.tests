@@ -1,0 +1,76 @@
+import test_tabs { BrowserTab, css, open_tab }
+import ./pupil { file_all, numbers_at, titles_in }
+
+with test_tabs
+
+// How far a path falls from its first point to its last.
+fn fall_of(tab: BrowserTab, selector: Str) -> F64 {
+  path = tab.attribute(css(selector), "d") else panic("there's no path")
+  numbers = path.words().list().filter_map(word => word.to_float())
+  numbers[numbers.size - 1] - numbers[1]
+}
+
+test "sums from the numbers on the screen get every card right" {
+  tab = open_tab("/")
+  file_all(tab, card => card.right_pile())
+  tab.click("Mark my sort")
+  expect tab.texts(css(".mark")) == List<Text>.filled(9, "Right.")
+}
+
+test "a hand is marked only when it's all filed, and then can't be changed" {
+  tab = open_tab("/")
+  cards = file_all(tab, _ => 1)
+  expect tab.count(css(".drops")) == 0
+  tab.click("Put back {cards[3].title}")
+  expect not tab.is_visible("Mark my sort")
+  tab.click("File under Solid layers")
+  expect tab.is_visible("Move {cards[3].title}")
+  tab.click("Mark my sort")
+  expect tab.count(css(".drops")) == 9 and tab.count(css(".unused")) == 2
+  expect not tab.is_visible("Mark my sort")
+  expect not tab.is_visible("Put back {cards[3].title}")
+    and not tab.is_visible("Move {cards[3].title}")
+}
+
+test "a wrong card stays where it was filed, and says how far out it was" {
+  tab = open_tab("/")
+  wrong = file_all(tab, _ => 1).filter(card => card.right_pile() != 1)
+  tab.click("Mark my sort")
+  expect titles_in(tab, ".pile.part-layers .wrong") == wrong.map(card => card.title).reversed()
+  for card in wrong {
+    side = if card.right_pile() == 0 { "inner" } else { "outer" }
+    ratio = card.resistances()[card.right_pile()] / card.resistances()[1]
+    times = ratio.to_fixed(if ratio < 10.0 { 1 } else { 0 })
+    expect tab.texts(css("{card.selector()} .mark"))
+      == ["It's the {side} surface, with {times} times the resistance of the solid layers."]
+  }
+}
+
+test "each card's figures and line show its true drops" {
+  tab = open_tab("/")
+  cards = file_all(tab, _ => 0)
+  tab.click("Mark my sort")
+  for card in cards {
+    (at, drops) = (card.selector(), card.drops())
+    for part, shown in numbers_at(tab, "{at} .share b") {
+      expect (shown - drops[part].abs()).abs() < 0.051
+    }
+
+    faces = numbers_at(tab, "{at} .at-face")
+    expect (faces[0] - (card.temperatures[0] - drops[0])).abs() < 0.051
+    expect (faces[1] - (card.temperatures[1] + drops[2])).abs() < 0.051
+    name = ["inner", "layers", "outer"][card.right_pile()]
+    share = numbers.percent(drops[card.right_pile()] / drops.sum())
+    expect tab.texts(css("{at} .largest span")) == ["{name} {share}"]
+
+    // The whole difference is drawn 100 units high, and the outer film is drawn from right to left.
+    falls = [
+      fall_of(tab, "{at} .line.part-inner"),
+      fall_of(tab, "{at} .line.part-layers"),
+      -fall_of(tab, "{at} .line.part-outer"),
+    ]
+    for part, fall in falls {
+      expect (fall - 100.0 * drops[part] / drops.sum().abs()).abs() < 0.001
+    }
+  }
+}
