@@ -3,6 +3,7 @@ import ./board { Board }
 import ./review { Review }
 import ./study
 import ./textures { Patterns }
+import ./verdict { Verdict }
 
 view Page() {
   <div class="page">
@@ -10,11 +11,18 @@ view Page() {
       <h1><img src="/icon.svg" alt=""/>"What Slows the Heat"</h1>
     </header>
     <main>
-      if study.hand.is_marked { <Review hand={study.hand}/> } else { <Question/><Board/> }
+      if study.hand.is_marked { <Feedback/> } else { <Question/><Board/> }
     </main>
     <Patterns/>
     <tooltips.Tooltips/>
   </div>
+}
+
+view Feedback() {
+  wrong_first = study.hand.placements.sorted_by(placement => placement.is_right())
+
+  <Verdict placements={wrong_first}/>
+  <Review placements={wrong_first}/>
 }
 
 view Question() {

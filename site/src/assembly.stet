@@ -2,10 +2,10 @@
 import ./materials { Material, Medium }
 
 // The three things that heat has to cross, which are also the three piles.
-pub table Part | title: Str      | phrase: Str {
-  inner        | "Inner surface" | "the inner surface"
-  layers       | "Solid layers"  | "the solid layers"
-  outer        | "Outer surface" | "the outer surface"
+pub table Part | title: Str      | phrase: Str         | resists: Str {
+  inner        | "Inner surface" | "the inner surface" | "the inner surface resists"
+  layers       | "Solid layers"  | "the solid layers"  | "the solid layers resist"
+  outer        | "Outer surface" | "the outer surface" | "the outer surface resists"
 }
 
 // A length or a coefficient. The bounds keep every resistance finite and above zero.

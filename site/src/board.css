@@ -45,7 +45,7 @@
 
 .file-buttons button:hover { background: color-mix(in srgb, var(--part) 18%, var(--face)) }
 
-.hand-in { display: grid; gap: 0.9rem; margin-top: 0.3rem }
+.hand-in { display: grid; gap: 0.9rem; margin-top: 0.3rem; outline: none }
 
 @media (max-width: 62rem) {
   .board { grid-template-columns: repeat(3, minmax(0, 1fr)) }

@@ -82,9 +82,10 @@ view FileButtons() {
   </div>
 }
 
+// The box takes the focus and not its button, so that one Enter too many doesn't mark the hand.
 view HandIn() {
-  <div class="hand-in">
+  <div class="hand-in" tabindex="-1" autofocus>
     <p>"Every card is filed. You can still move them, but a hand is marked only once."</p>
-    <button class="primary" autofocus on.click={study.mark()}>"Mark my sort"</button>
+    <button class="primary" on.click={study.mark()}>"Mark my sort"</button>
   </div>
 }

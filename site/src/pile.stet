@@ -1,4 +1,4 @@
-// One of the three piles, before or after marking.
+// One of the three piles.
 import ./assembly { Part }
 
 table caption(part: Part) -> Str {
@@ -20,7 +20,7 @@ table zone(part: Part) -> Literal {
   :outer  => "M112 4H140V106H112Z"
 }
 
-pub view Pile(part: Part, shows_hint: Bool = false, children: view()) {
+pub view Pile(part: Part, shows_hint: Bool, children: view()) {
   <section class="pile part-{part.name}">
     <header><h2>{part.title}</h2><p>{caption(part)}</p></header>
     if shows_hint {

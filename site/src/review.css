@@ -1,24 +1,25 @@
-.review { display: grid; grid-template-columns: repeat(3, minmax(0, 1fr)); gap: 0.85rem }
-header { display: block; grid-column: 1 / -1 }
 h2 { font-size: 1.6rem }
-header p, .unused { color: var(--muted-foreground) }
-.unused { padding: 2rem 0; text-align: center }
-ul { display: grid; gap: 0.6rem; margin: 0; padding: 0; list-style: none }
-li { margin: 0 }
 
+ol {
+  display: grid;
+  grid-template-columns: repeat(auto-fill, minmax(min(100%, 21rem), 1fr));
+  gap: 1.1rem;
+  margin: 1rem 0 0;
+  padding: 0;
+  list-style: none;
+}
+
+li { position: relative; display: flex; margin: 0; --label-size: 9.5px }
+.card-number { position: absolute; top: 0.6rem; right: 0.8rem; color: var(--muted-foreground) }
 .right { --tone: var(--success) }
-.wrong { --tone: var(--destructive); outline: 2px solid var(--tone); outline-offset: -1px }
-.mark { display: flex; gap: 0.35rem; margin-top: -0.25rem; padding: 0 0.75rem 0.55rem; color: var(--tone); font-size: 0.83rem; line-height: 1.3 }
+li .wrong { --tone: var(--destructive); border-color: var(--tone) }
+.mark { display: flex; gap: 0.35rem; min-height: 2.7rem; padding: 0 0.75rem 0.4rem; color: var(--tone); font-size: 0.85rem; line-height: 1.3 }
 .mark :global(svg) { flex: none; width: 1.05rem; height: 1.05rem }
 
 @media (prefers-reduced-motion: no-preference) {
-  li { animation: turn-over 0.5s ease-out }
+  li { animation: turn-over 0.45s ease-out backwards }
 }
 
 @keyframes turn-over {
   from { transform: perspective(60rem) rotateY(90deg) }
-}
-
-@media (max-width: 46rem) {
-  .review { grid-template-columns: minmax(0, 24rem); justify-content: center }
 }

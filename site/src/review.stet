@@ -1,38 +1,32 @@
-// A marked hand. Each card stays where the student filed it, and shows its temperature drops.
+// The cards of a marked hand, each with its mark and its temperature drops.
 import icons { Icon }
-import ./assembly { Part }
 import ./card_face { CardFace, Givens }
 import ./drops { Drops }
-import ./hand { Hand, Placement }
+import ./hand { Placement }
 import ./heat
 import ./numbers
-import ./pile { Pile }
 
-pub view Review(hand: Hand) {
-  <div class="review">
-    <header>
-      <h2>"Where the temperature drops"</h2>
-      <p>
-        "The same heat crosses every part, so the part that resists most takes the biggest drop."
-      </p>
-    </header>
-    for part in Part.all {
-      <Pile part={part}>
-        <ul>
-          for index in hand.cards_in(part) {
-            <li><MarkedCard placement={hand.placements[index]}/></li>
-          }
-        </ul>
-        if hand.cards_in(part).is_empty() { <p class="unused">"You filed nothing here."</p> }
-      </Pile>
-    }
-  </div>
+pub view Review(placements: [Placement]) {
+  <section class="review">
+    <h2>"Where the temperature drops"</h2>
+    <p class="muted">
+      "The same heat crosses every part, so the part that resists most takes the biggest drop. Widths aren't to scale."
+    </p>
+    <ol>
+      for at, placement in placements key at {
+        <li style.animation-delay="{at * 70}ms">
+          <MarkedCard number={at + 1} placement={placement}/>
+        </li>
+      }
+    </ol>
+  </section>
 }
 
-view MarkedCard(placement: Placement) {
+view MarkedCard(number: Int, placement: Placement) {
   card = placement.card
 
   <CardFace card={card} class={if placement.is_right() { "right" } else { "wrong" }}>
+    <span class="card-number">"{number}"</span>
     <p class="mark">
       <Icon name={if placement.is_right() { icons.circle_check } else { icons.circle_x }}/>
       {comment(placement)}
@@ -43,9 +37,9 @@ view MarkedCard(placement: Placement) {
 }
 
 fn comment(placement: Placement) -> Text {
-  if placement.is_right() { return "Right." }
   chosen = placement.pile else panic("a marked card has no pile")
+  if placement.is_right() { return "You chose {chosen.phrase}, which is right." }
   (answer, parts) = (placement.card.answer(), heat.resistances(placement.card.assembly))
   times = numbers.significant(parts.at(answer) / parts.at(chosen), 2)
-  "It's {answer.phrase}, with {times} times the resistance of {chosen.phrase}."
+  "You chose {chosen.phrase}, but {answer.resists} {times} times as much."
 }

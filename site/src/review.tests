@@ -14,7 +14,7 @@ test "sums from the numbers on the screen get every card right" {
   tab = open_tab("/")
   file_all(tab, card => card.right_pile())
   tab.click("Mark my sort")
-  expect tab.texts(css(".mark")) == List<Text>.filled(9, "Right.")
+  expect tab.count(css(".right .mark"), showing: "which is right.") == 9
 }
 
 test "a hand is marked only when it's all filed, and then can't be changed" {
@@ -26,23 +26,24 @@ test "a hand is marked only when it's all filed, and then can't be changed" {
   tab.click("File under Solid layers")
   expect tab.is_visible("Move {cards[3].title}")
   tab.click("Mark my sort")
-  expect tab.count(css(".drops")) == 9 and tab.count(css(".unused")) == 2
+  expect tab.count(css(".drops")) == 9
   expect not tab.is_visible("Mark my sort")
   expect not tab.is_visible("Put back {cards[3].title}")
     and not tab.is_visible("Move {cards[3].title}")
 }
 
-test "a wrong card stays where it was filed, and says how far out it was" {
+test "the wrong cards come first, and each says how far out it was" {
   tab = open_tab("/")
   wrong = file_all(tab, _ => 1).filter(card => card.right_pile() != 1)
   tab.click("Mark my sort")
-  expect titles_in(tab, ".pile.part-layers .wrong") == wrong.map(card => card.title).reversed()
+  expect titles_in(tab, ".wrong") == wrong.map(card => card.title)
+  expect titles_in(tab, ".review")[..wrong.size] == titles_in(tab, ".wrong")
   for card in wrong {
     side = if card.right_pile() == 0 { "inner" } else { "outer" }
     ratio = card.resistances()[card.right_pile()] / card.resistances()[1]
     times = ratio.to_fixed(if ratio < 10.0 { 1 } else { 0 })
     expect tab.texts(css("{card.selector()} .mark"))
-      == ["It's the {side} surface, with {times} times the resistance of the solid layers."]
+      == ["You chose the solid layers, but the {side} surface resists {times} times as much."]
   }
 }
 

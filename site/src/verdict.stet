@@ -1,0 +1,64 @@
+// What a marked hand says about the student's rule. A mistake's words are drawn only for the
+// mistakes that `diagnose` returns.
+import icons { Icon }
+import ./diagnosis
+import ./evidence { Evidence }
+import ./hand { Placement }
+import ./lessons
+import ./mistakes { Mistake }
+
+pub view Verdict(placements: [Placement]) {
+  named = diagnosis.diagnose(placements)
+  right = diagnosis.count_right(placements)
+
+  <section class="verdict" aria-label="Diagnosis">
+    <div class="finding">
+      <p class="score"><b>"{right} of {placements.size}"</b> " right"</p>
+      match named {
+        [] => <NoMistake wrong={placements.size - right}/>
+        [mistake] => {
+          is_close = diagnosis.count_explained(mistake, placements) == right + 1
+          <p class="eyebrow">
+            if is_close { "By a single card, your sort hints at" } else { "You sorted as if" }
+          </p>
+          <Lesson mistake={mistake}/>
+        }
+        else => {
+          <p class="eyebrow">"{named.size} rules fit your sort equally well"</p>
+          for mistake in named { <Lesson mistake={mistake} class="tied"/> }
+        }
+      }
+    </div>
+    <Evidence placements={placements} named={named}/>
+  </section>
+}
+
+view NoMistake(wrong: Int) {
+  <div class="lesson">
+    if wrong == 0 {
+      <h2>"You sorted by resistance."</h2>
+      <p>
+        "These cards were chosen to trip up the usual rules of thumb, and none of them caught you."
+      </p>
+    } else {
+      <h2>"No mistaken rule stands out."</h2>
+      <p>
+        "Your {if wrong == 1 { "miss doesn't" } else { "misses don't" }} follow any one pattern that this page knows. "
+        "The drawings below show where the temperature really drops."
+      </p>
+      <Advice text="For a flat wall, compare three numbers: 1/h inside, the sum of L/k, and 1/h outside."/>
+    }
+  </div>
+}
+
+view Lesson(mistake: Mistake, ...div) {
+  <div class="lesson" ...>
+    <h2 class="belief">"“{lessons.belief(mistake)}.”"</h2>
+    <p>{lessons.flaw(mistake)}</p>
+    <Advice text={lessons.advice(mistake)}/>
+  </div>
+}
+
+view Advice(text: Str) {
+  <p class="advice"><Icon name={icons.lightbulb}/>{text}</p>
+}

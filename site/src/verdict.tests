@@ -1,0 +1,55 @@
+import test_tabs { BrowserTab, css, open_tab }
+import ./pupil { file_all }
+
+with test_tabs
+
+// Every mistake whose name is anywhere on the page.
+fn mentioned(tab: BrowserTab) -> List<Mistake> {
+  screen = tab.screen()
+  Mistake.all.filter(mistake => screen.contains(lessons.belief(mistake)))
+}
+
+fn tiles(tab: BrowserTab, label: Str) -> List<Int> {
+  words: List<Text> = ["in", "solid", "out"]
+  tab.texts(css("ol[aria-label*=\"{label}\"] li")).filter_map(word => words.find(word))
+}
+
+test "a perfect sort has no misconception named anywhere" {
+  tab = open_tab("/")
+  file_all(tab, card => card.right_pile())
+  tab.click("Mark my sort")
+  expect tab.texts(css(".score")) == ["9 of 9 right"]
+    and tab.is_visible("You sorted by resistance.")
+  expect mentioned(tab) == []
+}
+
+test "sorting by thickness is diagnosed, with the evidence for it" {
+  tab = open_tab("/")
+  dealt = file_all(tab, card => card.pile_by_thickness())
+  tab.click("Mark my sort")
+  cards = dealt.sorted_by(card => card.pile_by_thickness() == card.right_pile())
+  right = cards.count(card => card.pile_by_thickness() == card.right_pile())
+  expect mentioned(tab) == [:thickest] and tab.is_visible("You sorted as if")
+  expect tab.texts(css(".score")) == ["{right} of 9 right"]
+  expect tab.texts(css(".tally"))[1..3]
+    == ["The correct rule {right} of 9", "“The thickest layer matters most” 9 of 9"]
+  expect tiles(tab, "Your sort") == cards.map(card => card.pile_by_thickness())
+  expect tiles(tab, "thickest") == cards.map(card => card.pile_by_thickness())
+  expect tiles(tab, "correct") == cards.map(card => card.right_pile())
+  expect tab.count(css("ol[aria-label*=correct] .agrees")) == right
+}
+
+test "filing everything under the layers is diagnosed" {
+  tab = open_tab("/")
+  file_all(tab, _ => 1)
+  tab.click("Mark my sort")
+  expect mentioned(tab) == [:only_solids]
+}
+
+test "a sort that's wrong in no known way isn't given a name" {
+  tab = open_tab("/")
+  file_all(tab, card => (card.right_pile() + 1) % 3)
+  tab.click("Mark my sort")
+  expect tab.texts(css(".score")) == ["0 of 9 right"]
+  expect mentioned(tab) == [] and tab.is_visible("No mistaken rule stands out.")
+}
