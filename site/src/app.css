@@ -14,7 +14,8 @@
 
 h1 { display: flex; flex: 1; align-items: center; gap: 0.7rem; font-size: clamp(1.1rem, 4.5vw, 1.45rem) }
 h1 img { width: 2rem }
-main { padding: 1.5rem var(--margin) 3rem }
+main { padding: 1.5rem var(--margin) 3rem; outline: none }
+.onward { display: flex; min-height: 2.75rem; margin: 2rem auto 0; padding-inline: 2rem; font-size: 1rem }
 
 .question { display: grid; grid-template-columns: 1fr auto; gap: 0.3rem 2rem; margin-bottom: 1.4rem }
 .question h2 { grid-column: 1 / -1; font-size: clamp(1.4rem, 4vw, 2.2rem) }

@@ -5,12 +5,21 @@ import ./study
 import ./textures { Patterns }
 import ./verdict { Verdict }
 
+// The button that was pressed has gone, so reading starts again from the top.
+task start_screen {
+  restart on study.hand.is_marked
+
+  await next_draw()
+  Window.focus("main")
+  Window.scroll_to("top")
+}
+
 view Page() {
-  <div class="page">
+  <div class="page" id="top">
     <header class="masthead">
       <h1><img src="/icon.svg" alt=""/>"What Slows the Heat"</h1>
     </header>
-    <main>
+    <main id="main" tabindex="-1">
       if study.hand.is_marked { <Feedback/> } else { <Question/><Board/> }
     </main>
     <Patterns/>
@@ -23,6 +32,9 @@ view Feedback() {
 
   <Verdict placements={wrong_first}/>
   <Review placements={wrong_first}/>
+  <button class="onward" on.click={study.deal_next()}>
+    "On to hand {study.current.hand_number() + 1}"
+  </button>
 }
 
 view Question() {

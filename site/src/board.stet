@@ -26,7 +26,7 @@ pub view Board() {
   <div class="board" class.holding={@board.holding is not none}>
     <section class="deck" class.stacked={study.deck.size > 1} class.spent={study.deck.is_empty()}>
       <header>
-        <h2>"Your cards"</h2>
+        <h2>"Hand {study.current.hand_number()}"</h2>
         <p role="status">"{study.deck.size} of {@titles.size} left to file"</p>
       </header>
       <sortable.Column board={@board} index={0} label="Deck" class="cards">

@@ -11,6 +11,8 @@
   box-shadow: var(--lift);
 }
 
+.finding { display: flex; flex-direction: column; align-self: stretch }
+.next { display: flex; flex-wrap: wrap; align-items: center; gap: 0.5rem 1rem; margin-top: auto; padding-top: 1.5rem; color: var(--muted-foreground) }
 .score { margin-bottom: 1.1rem; color: var(--muted-foreground); font: 1.3rem/1 var(--font-heading) }
 .score b { color: var(--foreground); font-size: 1.7rem }
 .lesson { display: grid; gap: 0.8rem; margin-top: 0.2rem; font-size: 1rem }

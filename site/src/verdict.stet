@@ -6,6 +6,7 @@ import ./evidence { Evidence }
 import ./hand { Placement }
 import ./lessons
 import ./mistakes { Mistake }
+import ./study
 
 pub view Verdict(placements: [Placement]) {
   named = diagnosis.diagnose(placements)
@@ -15,7 +16,7 @@ pub view Verdict(placements: [Placement]) {
     <div class="finding">
       <p class="score"><b>"{right} of {placements.size}"</b> " right"</p>
       match named {
-        [] => <NoMistake wrong={placements.size - right}/>
+        [] => <NoMistake is_perfect={right == placements.size}/>
         [mistake] => {
           is_close = diagnosis.count_explained(mistake, placements) == right + 1
           <p class="eyebrow">
@@ -28,14 +29,26 @@ pub view Verdict(placements: [Placement]) {
           for mistake in named { <Lesson mistake={mistake} class="tied"/> }
         }
       }
+      <div class="next">
+        <button class="primary" on.click={study.deal_next()}>
+          "Deal the next hand"<Icon name={icons.arrow_right}/>
+        </button>
+        <p>{next_aim(named.size)}</p>
+      </div>
     </div>
     <Evidence placements={placements} named={named}/>
   </section>
 }
 
-view NoMistake(wrong: Int) {
+table next_aim(named: Size) -> Str {
+  0    => "It will test the mistakes that are hardest to rule out."
+  1    => "It will have cards where this rule leads you astray."
+  else => "It will have cards that help to tell these rules apart."
+}
+
+view NoMistake(is_perfect: Bool) {
   <div class="lesson">
-    if wrong == 0 {
+    if is_perfect {
       <h2>"You sorted by resistance."</h2>
       <p>
         "These cards were chosen to trip up the usual rules of thumb, and none of them caught you."
@@ -43,7 +56,7 @@ view NoMistake(wrong: Int) {
     } else {
       <h2>"No mistaken rule stands out."</h2>
       <p>
-        "Your {if wrong == 1 { "miss doesn't" } else { "misses don't" }} follow any one pattern that this page knows. "
+        "None of the usual misconceptions is a good account of this sort. "
         "The drawings below show where the temperature really drops."
       </p>
       <Advice text="For a flat wall, compare three numbers: 1/h inside, the sum of L/k, and 1/h outside."/>

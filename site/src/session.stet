@@ -1,0 +1,49 @@
+// A run of hands, each dealt in the light of the one before.
+import ./dealer
+import ./diagnosis
+import ./hand { Hand }
+import ./mistakes { Mistake }
+
+pub data Outcome { right: Size, named: List<Mistake> }
+
+pub type Session {
+  pub hand: Hand,
+  // The ranking that this hand was dealt for, with the likeliest mistake first.
+  ranking: List<Mistake>,
+  earlier: List<Outcome> = [],
+}
+
+pub fn Session.new(seed: Int) -> Session {
+  Session { hand: Hand(dealer.deal(seed, Mistake.all)), ranking: Mistake.all }
+}
+
+pub fn Session.hand_number(self) -> Int { @earlier.size + 1 }
+
+// There's one for each hand that has been marked.
+pub fn Session.outcomes(self) -> List<Outcome> {
+  var outcomes = @earlier
+  if @hand.is_marked { outcomes.push(outcome_of(@hand)) }
+  outcomes
+}
+
+// Does nothing unless this hand has been marked.
+pub fn Session.deal_next(edit self, seed: Int) {
+  claim if not old @hand.is_marked { identical(self, old self) }
+  claim not @hand.is_marked
+
+  // No hand's marks are lost, changed or counted twice.
+  claim @outcomes() == (old self).outcomes()
+
+  if not @hand.is_marked { return }
+  recent = @hand.placements.map(placement => placement.card.title)
+  @earlier = @outcomes()
+  @ranking = diagnosis.rank(@hand.placements, @ranking)
+  @hand = Hand(dealer.deal(seed, @ranking, recent: recent))
+}
+
+fn outcome_of(hand: Hand) -> Outcome {
+  Outcome {
+    right: diagnosis.count_right(hand.placements),
+    named: diagnosis.diagnose(hand.placements),
+  }
+}
