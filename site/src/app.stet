@@ -1,3 +1,4 @@
+import widgets/toasts
 import widgets/tooltips
 import ./board { Board }
 import ./review { Review }
@@ -20,9 +21,14 @@ view Page() {
       <h1><img src="/icon.svg" alt=""/>"What Slows the Heat"</h1>
     </header>
     <main id="main" tabindex="-1">
-      if study.hand.is_marked { <Feedback/> } else { <Question/><Board/> }
+      if study.hand.is_marked {
+        <Feedback/>
+      } else {
+        <Question/><Board key={study.current.hand_number()}/>
+      }
     </main>
     <Patterns/>
+    <toasts.ToastList/>
     <tooltips.Tooltips/>
   </div>
 }

@@ -1,4 +1,5 @@
 // A card is an assembly that has one clear answer. Only this file can make one.
+import json { Json }
 import ./assembly { Assembly, Part }
 import ./heat { Resistances }
 
@@ -9,6 +10,8 @@ pub type Kind = wall | pipe | window
 
 pub type Card { pub readonly title: Text, pub readonly kind: Kind, pub readonly assembly: Assembly }
   claim is_clear(heat.resistances(@assembly))
+
+pub Card is Json
 
 // Returns none for a near tie.
 pub fn Card.of(title: Str, kind: Kind, assembly: Assembly) -> Card? {

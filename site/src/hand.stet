@@ -1,5 +1,6 @@
 // A hand of cards, and where the student has filed each. Its cards never change, and once it's
 // marked nothing else does either.
+import json { Json }
 import ./assembly { Part }
 import ./card { Card }
 
@@ -17,6 +18,8 @@ pub type Hand {
   claim if @is_marked {
     every placement in @placements { placement.pile is not none }
   }
+
+pub Hand is Json
 
 pub fn Hand.new(cards: [Card]) -> Hand {
   claim not result.is_marked and result.placements.size == cards.size

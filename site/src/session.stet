@@ -1,4 +1,5 @@
 // A run of hands, each dealt in the light of the one before.
+import json { Json }
 import ./dealer
 import ./diagnosis
 import ./hand { Hand }
@@ -12,6 +13,8 @@ pub type Session {
   ranking: List<Mistake>,
   earlier: List<Outcome> = [],
 }
+
+pub Session is Json
 
 pub fn Session.new(seed: Int) -> Session {
   Session { hand: Hand(dealer.deal(seed, Mistake.all)), ranking: Mistake.all }

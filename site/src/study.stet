@@ -1,15 +1,40 @@
 // The page's state, and the only ways to change it.
+import storage
+import widgets/toasts
 import ./assembly { Part }
 import ./session { Session }
 
-pub var current = Session(new_seed())
+var first_session = Session(new_seed())
+live saved = storage.slot("session", @first_session)
+
+pub live current = @saved.value
 pub live hand = @current.hand
 pub live deck = @hand.cards_in(none)
 
 fn new_seed() -> Int { Random.below(1_000_000_000) }
 
+// Otherwise a reload would swap the card that the student is working on.
+task keep_first_hand {
+  if @saved.found is none { @saved.set(@first_session) }
+}
+
+// A tab that was asleep may show a hand that another tab has since changed. A press there mustn't
+// file or mark cards that the student hasn't seen.
+fn change(step: pure fn(edit Session)) {
+  seen = copy @current
+  is_up_to_date = @saved.change(latest => {
+    if latest != seen { return false }
+    step(edit latest)
+    true
+  })
+
+  if not is_up_to_date {
+    toasts.show("This hand was changed in another tab. Here it is now.")
+  }
+}
+
 pub fn file(index: Int, pile: Part?, before: Int? = none) {
-  @current.hand.file(index, pile, before: before)
+  change(it => it.hand.file(index, pile, before: before))
 }
 
 // The card goes on top of its pile, where it can be seen without scrolling.
@@ -19,6 +44,11 @@ pub fn file_top_card(part: Part) {
 
 pub fn put_back(index: Int) { file(index, none, before: @deck.first()) }
 
-pub fn mark() { _ = @current.hand.mark() }
+pub fn mark() {
+  change(it => { _ = it.hand.mark() })
+}
 
-pub fn deal_next() { @current.deal_next(new_seed()) }
+pub fn deal_next() {
+  seed = new_seed()
+  change(it => it.deal_next(seed))
+}
