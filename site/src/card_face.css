@@ -1,4 +1,6 @@
 .face {
+  display: flex;
+  flex-direction: column;
   width: 100%;
   overflow: hidden;
   border: 1px solid var(--rule);

@@ -11,6 +11,7 @@ ol {
 
 li { position: relative; display: flex; margin: 0; --label-size: 9.5px }
 .card-number { position: absolute; top: 0.6rem; right: 0.8rem; color: var(--muted-foreground) }
+.open { margin-top: auto; border-top: 1px solid var(--rule); border-radius: 0; outline-offset: -3px }
 .right { --tone: var(--success) }
 li .wrong { --tone: var(--destructive); border-color: var(--tone) }
 .mark { display: flex; gap: 0.35rem; min-height: 2.7rem; padding: 0 0.75rem 0.4rem; color: var(--tone); font-size: 0.85rem; line-height: 1.3 }

@@ -5,6 +5,7 @@ import ./drops { Drops }
 import ./hand { Placement }
 import ./heat
 import ./numbers
+import ./working { Working }
 
 pub view Review(placements: [Placement]) {
   <section class="review">
@@ -23,6 +24,8 @@ pub view Review(placements: [Placement]) {
 }
 
 view MarkedCard(number: Int, placement: Placement) {
+  var is_open = false
+
   card = placement.card
 
   <CardFace card={card} class={if placement.is_right() { "right" } else { "wrong" }}>
@@ -33,7 +36,15 @@ view MarkedCard(number: Int, placement: Placement) {
     </p>
     <Drops assembly={card.assembly}/>
     <Givens assembly={card.assembly}/>
+    <button
+      class="ghost open"
+      aria-label="See the working for {card.title}"
+      on.click={@is_open = true}
+    >
+      <Icon name={icons.sliders_horizontal}/>"See the working"
+    </button>
   </CardFace>
+  if @is_open { <Working card={card} on.close={@is_open = false}/> }
 }
 
 fn comment(placement: Placement) -> Text {

@@ -1,0 +1,49 @@
+// A close look at one marked card.
+import icons { Icon }
+import extra/data_table
+import widgets/dialog
+import ./assembly { Assembly }
+import ./card { Card }
+import ./drops { Drops }
+import ./sums
+
+pub view Working(card: Card, on.close) {
+  <dialog.Dialog class="working" aria-label="Working for {card.title}" on.close={on.close()}>
+    <header class="dialog-title">
+      <h2>{card.title}</h2>
+      <button class="ghost icon" aria-label="Close" on.click={on.close()}>
+        <Icon name={icons.x}/>
+      </button>
+    </header>
+    <div class="bench">
+      <div class="picture"><Drops assembly={card.assembly}/></div>
+    </div>
+    <Steps assembly={card.assembly}/>
+  </dialog.Dialog>
+}
+
+view Steps(assembly: Assembly) {
+  live columns = [
+    data_table.column("name", "Part", sortable: false),
+    data_table.column("sum", "Working", sortable: false),
+    data_table.column(
+      "resistance",
+      "Resistance, {sums.unit(assembly.shape)}",
+      sortable: false,
+      numeric: true,
+    ),
+    data_table.column("drop", "Drop", sortable: false, numeric: true),
+  ]
+  live table = data_table.table(sums.steps(assembly), step => step.id, @columns)
+
+  <data_table.Table table={@table} label="Resistances">
+    view cell(step, field) {
+      if field == "name" {
+        <b class="step part-{step.part.name}">{step.name}</b>
+      } else {
+        "{@table.cell_text(step, field)}"
+      }
+    }
+  </data_table.Table>
+  <p class="watts">{sums.describe_flow(assembly)}</p>
+}
