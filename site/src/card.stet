@@ -35,7 +35,7 @@ pub fn Card.answer(self) -> Part {
 }
 
 // The bounds rule out zero and infinity, where a tie would pass for a lead of any size.
-fn is_clear(parts: Resistances) -> Bool {
+pub fn is_clear(parts: Resistances) -> Bool {
   largest = parts.largest()
   Part.all.all(other => {
     parts.at(other) >= 1e-12

@@ -6,8 +6,11 @@ import ./assembly { Assembly }
 import ./card { Card }
 import ./drops { Drops }
 import ./sums
+import ./what_if { WhatIf }
 
 pub view Working(card: Card, on.close) {
+  var assembly = card.assembly
+
   <dialog.Dialog class="working" aria-label="Working for {card.title}" on.close={on.close()}>
     <header class="dialog-title">
       <h2>{card.title}</h2>
@@ -16,9 +19,10 @@ pub view Working(card: Card, on.close) {
       </button>
     </header>
     <div class="bench">
-      <div class="picture"><Drops assembly={card.assembly}/></div>
+      <div class="picture"><Drops assembly={@assembly}/></div>
+      <WhatIf assembly={edit @assembly} dealt={card.assembly}/>
     </div>
-    <Steps assembly={card.assembly}/>
+    <Steps assembly={@assembly}/>
   </dialog.Dialog>
 }
 

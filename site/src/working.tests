@@ -31,3 +31,35 @@ test "the working lists each resistance and its drop" {
   tab.press("escape")
   expect tab.count(css("dialog")) == 0
 }
+
+test "changing the numbers redraws the copy, and leaves the card and its mark alone" {
+  tab = open_house_wall()
+  saved = tab.stored(:local, "session")
+  tab.type("Material of layer 1", "glass")
+  tab.type("Inner h", "0")
+  expect tab.texts(css("dialog .share b")) == ["16.1°", "11.3°", "1.6°"]
+  tab.type("Thickness of layer 2", "20")
+  expect tab.is_visible("With these numbers, the inner surface resists most.")
+  tab.type("Outer h", "1")
+  expect tab.texts(css("dialog tbody tr"))[2..]
+    == ["Brick 0.01 / 0.72 0.0139 0.4°", "Outer surface 1 / 2.5 0.400 11.4°"]
+  expect tab.is_visible("That's a near tie, so it would never be dealt.")
+  expect tab.stored(:local, "session") == saved
+  tab.click("Close")
+  expect tab.texts(css(".right .share b")) == ["1.0°", "27.5°", "0.5°"]
+  expect tab.texts(css(".score")) == ["1 of 2 right"]
+}
+
+test "the card's own numbers come back on request, and on opening it again" {
+  tab = open_house_wall()
+  tab.type("Inner h", "0")
+  if each(true, false) {
+    tab.click("Back to the card")
+  } else {
+    tab.click("Close")
+    tab.click("See the working for House")
+  }
+
+  expect tab.texts(css("dialog .share b")) == ["1.0°", "27.5°", "0.5°"]
+  expect tab.value("Inner h") == "7" and tab.is_disabled("Back to the card")
+}
