@@ -39,6 +39,3 @@ sub { line-height: 0 }
   letter-spacing: 0.08em;
   text-transform: uppercase;
 }
-
-.dialog-title { display: flex; flex-wrap: nowrap; align-items: center; justify-content: space-between; margin-bottom: 0.75rem }
-.dialog-title h2 { font-size: 1.5rem }

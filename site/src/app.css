@@ -12,6 +12,8 @@
   color: #fdf5ea;
 }
 
+.masthead button { color: inherit }
+.masthead button:hover { background: #ffffff22 }
 h1 { display: flex; flex: 1; align-items: center; gap: 0.7rem; font-size: clamp(1.1rem, 4.5vw, 1.45rem) }
 h1 img { width: 2rem }
 main { padding: 1.5rem var(--margin) 3rem; outline: none }

@@ -1,6 +1,10 @@
+import icons { Icon }
+import widgets/shortcuts
 import widgets/toasts
 import widgets/tooltips
 import ./board { Board }
+import ./help { Help }
+import ./keys
 import ./review { Review }
 import ./study
 import ./textures { Patterns }
@@ -16,10 +20,18 @@ task start_screen {
 }
 
 view Page() {
-  <div class="page" id="top">
-    <header class="masthead">
-      <h1><img src="/icon.svg" alt=""/>"What Slows the Heat"</h1>
-    </header>
+  var listener = shortcuts.Listener()
+
+  <div
+    class="page"
+    id="top"
+    on.keydown={
+      if @listener.press(event, keys.commands) is some(part) and not event.repeat {
+        study.file_top_card(part)
+      }
+    }
+  >
+    <Masthead/>
     <main id="main" tabindex="-1">
       if study.hand.is_marked {
         <Feedback/>
@@ -31,6 +43,18 @@ view Page() {
     <toasts.ToastList/>
     <tooltips.Tooltips/>
   </div>
+}
+
+view Masthead() {
+  var shows_help = false
+
+  <header class="masthead">
+    <h1><img src="/icon.svg" alt=""/>"What Slows the Heat"</h1>
+    <button class="ghost" aria-label="Formulas" on.click={@shows_help = true}>
+      <Icon name={icons.sigma}/><span class="wide-only">"Formulas"</span>
+    </button>
+  </header>
+  if @shows_help { <Help on.close={@shows_help = false}/> }
 }
 
 view Feedback() {

@@ -35,3 +35,24 @@ test "dealing from the foot of the review goes back to the top" {
   tab.click("On to hand 2")
   expect tab.bounding_box(css(".masthead")).y == 0.0 and tab.is_focused(css("main"))
 }
+
+test "the number keys file the top card, once for each press" {
+  tab = open_tab("/")
+  for key in ["1", "2", "2", "3", "3"] { tab.press(key) }
+  tab.key_down("3")
+  tab.key_repeat("3")
+  tab.key_up("3")
+  expect ["inner", "layers", "outer"].map(name => tab.count(css(".pile.part-{name} .face")))
+    == [1, 2, 3]
+  for _ in 0..5 { tab.press("1") }
+  expect tab.count(css(".pile.part-inner .face")) == 4 and tab.is_visible("Mark my sort")
+}
+
+test "no card is filed from behind the formulas" {
+  tab = open_tab("/")
+  tab.click("Formulas")
+  expect tab.is_visible("How to work it out")
+  tab.press("1")
+  tab.click("Close")
+  expect tab.is_visible("9 of 9 left to file")
+}

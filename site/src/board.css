@@ -33,6 +33,7 @@
 .file-buttons p { grid-column: 1 / -1 }
 
 .file-buttons button {
+  flex-direction: column;
   height: auto;
   padding: 0.5rem 0.9rem;
   border: 1px solid color-mix(in srgb, var(--part) 55%, var(--face));
@@ -44,6 +45,10 @@
 }
 
 .file-buttons button:hover { background: color-mix(in srgb, var(--part) 18%, var(--face)) }
+
+@media (hover: none) {
+  kbd { display: none }
+}
 
 .hand-in { display: grid; gap: 0.9rem; margin-top: 0.3rem; outline: none }
 

@@ -77,6 +77,7 @@ view FileButtons() {
         on.click={study.file_top_card(part)}
       >
         {part.title}
+        <kbd>"{Int(part) + 1}"</kbd>
       </button>
     }
   </div>

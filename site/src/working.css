@@ -1,4 +1,3 @@
-.working { width: 58rem; max-width: calc(100vw - 1rem); max-height: calc(100dvh - 1.5rem) }
 .bench { display: grid; grid-template-columns: minmax(0, 1.4fr) minmax(0, 1fr); align-items: start; gap: 1rem 1.75rem; margin-bottom: 0.75rem }
 .picture { overflow: hidden; border: 1px solid var(--rule); border-bottom: 0; border-radius: var(--radius); --label-size: 8px }
 .step { color: var(--part); font-weight: 600 }

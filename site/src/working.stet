@@ -1,29 +1,22 @@
 // A close look at one marked card.
-import icons { Icon }
 import extra/data_table
-import widgets/dialog
 import ./assembly { Assembly }
 import ./card { Card }
 import ./drops { Drops }
 import ./sums
+import ./titled_dialog { TitledDialog }
 import ./what_if { WhatIf }
 
 pub view Working(card: Card, on.close) {
   var assembly = card.assembly
 
-  <dialog.Dialog class="working" aria-label="Working for {card.title}" on.close={on.close()}>
-    <header class="dialog-title">
-      <h2>{card.title}</h2>
-      <button class="ghost icon" aria-label="Close" on.click={on.close()}>
-        <Icon name={icons.x}/>
-      </button>
-    </header>
+  <TitledDialog title={card.title} is_wide on.close={on.close()}>
     <div class="bench">
       <div class="picture"><Drops assembly={@assembly}/></div>
       <WhatIf assembly={edit @assembly} dealt={card.assembly}/>
     </div>
     <Steps assembly={@assembly}/>
-  </dialog.Dialog>
+  </TitledDialog>
 }
 
 view Steps(assembly: Assembly) {
