@@ -1,10 +1,12 @@
 import icons { Icon }
+import widgets/dialog
 import widgets/shortcuts
 import widgets/toasts
 import widgets/tooltips
 import ./board { Board }
 import ./help { Help }
 import ./keys
+import ./progress { Progress }
 import ./review { Review }
 import ./study
 import ./textures { Patterns }
@@ -40,6 +42,7 @@ view Page() {
       }
     </main>
     <Patterns/>
+    <dialog.ConfirmDialog/>
     <toasts.ToastList/>
     <tooltips.Tooltips/>
   </div>
@@ -47,13 +50,18 @@ view Page() {
 
 view Masthead() {
   var shows_help = false
+  var shows_progress = false
 
   <header class="masthead">
     <h1><img src="/icon.svg" alt=""/>"What Slows the Heat"</h1>
     <button class="ghost" aria-label="Formulas" on.click={@shows_help = true}>
       <Icon name={icons.sigma}/><span class="wide-only">"Formulas"</span>
     </button>
+    <button class="ghost" aria-label="Progress" on.click={@shows_progress = true}>
+      <Icon name={icons.chart_column}/><span class="wide-only">"Progress"</span>
+    </button>
   </header>
+  if @shows_progress { <Progress on.close={@shows_progress = false}/> }
   if @shows_help { <Help on.close={@shows_help = false}/> }
 }
 

@@ -52,3 +52,5 @@ pub fn deal_next() {
   seed = new_seed()
   change(it => it.deal_next(seed))
 }
+
+pub fn start_over() { @saved.set(Session(new_seed())) }

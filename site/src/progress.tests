@@ -1,0 +1,34 @@
+import test_tabs { css, open_tab }
+import ./pupil { file_all }
+
+with test_tabs
+
+test "each marked hand is listed once, with its own score and diagnosis" {
+  tab = open_tab("/")
+  right = file_all(tab, _ => 1).count(card => card.right_pile() == 1)
+  tab.click("Mark my sort")
+  tab.click("Deal the next hand")
+  file_all(tab, card => card.right_pile())
+  tab.click("Mark my sort")
+  tab.reload()
+  tab.click("Progress")
+  expect tab.texts(css("tbody tr:has(.pips)"))
+    == ["2 9 Sorted by resistance", "1 {right} “Only solids resist heat”"]
+  expect tab.is_visible("{9 + right} of 18 cards right in all")
+    and tab.count(css(".lit")) == 9 + right
+}
+
+test "starting over asks first, and then leaves nothing" {
+  tab = open_tab("/")
+  file_all(tab, _ => 1)
+  tab.click("Mark my sort")
+  tab.click("Progress")
+  tab.click("Start over")
+  tab.click("Cancel")
+  expect tab.count(css(".pips")) == 1
+  tab.click("Start over")
+  tab.click("Erase")
+  expect tab.is_visible("Hand 1") and tab.is_visible("9 of 9 left to file")
+  tab.click("Progress")
+  expect tab.has_text(css("dialog"), "Once you've had a hand marked")
+}
