@@ -46,6 +46,14 @@
 
 .file-buttons button:hover { background: color-mix(in srgb, var(--part) 18%, var(--face)) }
 
+@media (prefers-reduced-motion: no-preference) {
+  .board:not(.holding) .deck :global(.face) { animation: turn-up 0.25s ease-out }
+}
+
+@keyframes turn-up {
+  from { rotate: 3deg; opacity: 0.3 }
+}
+
 @media (hover: none) {
   kbd { display: none }
 }

@@ -60,9 +60,9 @@ view Hands(rows: List<Row>) {
     data_table.column("right", "Right"),
     data_table.column("finding", "Diagnosis"),
   ]
-  live table = data_table.table(rows, row => "{row.hand}", @columns, is_paged: false)
+  live table = data_table.table(rows, row => "{row.hand}", @columns)
 
-  <data_table.Table table={@table} label="Marked hands" style.max-height="60vh">
+  <data_table.Table table={@table} label="Marked hands">
     view cell(row, field) {
       if field == "right" {
         <span class="pips" aria-hidden="true">
@@ -72,4 +72,5 @@ view Hands(rows: List<Row>) {
       "{@table.cell_text(row, field)}"
     }
   </data_table.Table>
+  if @table.page_count > 1 { <data_table.Footer table={@table}/> }
 }

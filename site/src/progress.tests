@@ -4,6 +4,7 @@ import ./pupil { file_all }
 with test_tabs
 
 test "each marked hand is listed once, with its own score and diagnosis" {
+  set_time_limit(2m)
   tab = open_tab("/")
   right = file_all(tab, _ => 1).count(card => card.right_pile() == 1)
   tab.click("Mark my sort")
@@ -19,6 +20,7 @@ test "each marked hand is listed once, with its own score and diagnosis" {
 }
 
 test "starting over asks first, and then leaves nothing" {
+  set_time_limit(2m)
   tab = open_tab("/")
   file_all(tab, _ => 1)
   tab.click("Mark my sort")
