@@ -56,3 +56,14 @@ test "no card is filed from behind the formulas" {
   tab.click("Close")
   expect tab.is_visible("9 of 9 left to file")
 }
+
+// On a phone, the button that deals can appear just where the one that marks was.
+test "a double click on Mark doesn't skip the feedback" {
+  set_time_limit(2m)
+  tab = open_tab("/")
+  tab.resize(390, 800)
+  file_all(tab, card => (card.right_pile() + 1) % 3)
+  tab.point_at("Mark my sort", 60.0, 30.0)
+  tab.double_click("Mark my sort")
+  expect tab.is_visible("No mistaken rule stands out.")
+}
