@@ -1,4 +1,4 @@
-import test_tabs { css, open_tab }
+import test_tabs { css, open_tab, wait }
 import ./pupil { file_all }
 
 with test_tabs
@@ -66,4 +66,36 @@ test "a double click on Mark doesn't skip the feedback" {
   tab.point_at("Mark my sort", 60.0, 30.0)
   tab.double_click("Mark my sort")
   expect tab.is_visible("No mistaken rule stands out.")
+}
+
+test "every screen fits a small phone" {
+  set_time_limit(2m)
+  tab = open_tab("/")
+  tab.resize(340, 700)
+  expect not tab.overflows_horizontally(css("html"))
+  for _ in 0..9 { tab.press("2") }
+  tab.click("Mark my sort")
+  wait(2s)
+  expect not tab.overflows_horizontally(css("html"))
+  for button in [
+    css("li:first-child .open"),
+    css("[aria-label=Formulas]"),
+    css("[aria-label=Progress]"),
+  ] {
+    tab.click(button)
+    expect not tab.overflows_horizontally(css("dialog"))
+    tab.click("Close")
+  }
+}
+
+test "random use breaks nothing, before or after marking" {
+  set_time_limit(3m)
+  tab = open_tab("/")
+  if each(false, true) {
+    for _ in 0..9 { tab.press("3") }
+    tab.click("Mark my sort")
+    wait(2s)
+  }
+
+  tab.run_random_steps(40)
 }

@@ -53,3 +53,25 @@ test "a card that's put back comes up next" {
   tab.click("Put back {top[0]}")
   expect titles_in(tab, ".deck") == top and titles_in(tab, ".pile.part-layers") == []
 }
+
+test "a finger drags a card, unless the touch is interrupted" {
+  tab = open_tab("/")
+  is_interrupted = each(false, true)
+  tab.finger_down(css(".deck .face"), 140.0, 80.0)
+  wait(1s)
+  tab.finger_move(css(".pile.part-inner ul"), 140.0, 80.0)
+  wait(100ms)
+  if is_interrupted { tab.cancel_touch() } else { tab.finger_up() }
+  wait(1s)
+  expect tab.count(css(".pile.part-inner .face")) == (if is_interrupted { 0 } else { 1 })
+}
+
+test "a key that's pressed in the middle of a drag files no second card" {
+  tab = open_tab("/")
+  top = titles_in(tab, ".deck")
+  carry_top_card(tab, ".pile.part-outer ul")
+  tab.press("1")
+  tab.pointer_up()
+  wait(1s)
+  expect titles_in(tab, ".pile") == top and tab.is_visible("8 of 9 left to file")
+}

@@ -1,5 +1,10 @@
+import json
 import test_tabs { BrowserTab, css, open_tab }
+import ./assembly { Assembly, Part }
+import ./hand { Hand }
 import ./pupil { file_all }
+import ./samples { card_for, house_wall, tent, vault_door }
+import ./session { Session }
 
 with test_tabs
 
@@ -52,4 +57,26 @@ test "a sort that's wrong in no known way isn't given a name" {
   tab.click("Mark my sort")
   expect tab.texts(css(".score")) == ["0 of 9 right"]
   expect mentioned(tab) == [] and tab.is_visible("No mistaken rule stands out.")
+}
+
+// Marks a hand of these assemblies, each filed in the pile beside it.
+fn mark_sort(sort: [(Assembly, Part)]) -> BrowserTab {
+  var session = Session(1)
+  session.hand = Hand(sort.map(it => card_for(it.0)))
+  for index, (_, pile) in sort { session.hand.file(index, pile) }
+  tab = open_tab("/")
+  tab.store(:local, "session", json.encode(session))
+  tab.click("Mark my sort")
+  tab
+}
+
+test "a lead of one card is only called a hint, and a tie with the correct rule isn't named" {
+  tab = mark_sort([(vault_door(), :layers), (tent(), :inner), (house_wall(), :layers)])
+  expect mentioned(tab) == [:thickest] and tab.is_visible("By a single card, your sort hints at")
+}
+
+test "rules that fit equally well are both named" {
+  tab = mark_sort([(vault_door(), :layers), (house_wall(), :layers)])
+  expect mentioned(tab) == [:thickest, :only_solids]
+  expect tab.is_visible("2 rules fit your sort equally well")
 }
