@@ -1,4 +1,4 @@
-import test_tabs { css, open_tab, wait }
+import test_tabs { BoundingBox, css, open_tab, wait }
 import ./pupil { file_all }
 
 with test_tabs
@@ -63,9 +63,12 @@ test "a double click on Mark doesn't skip the feedback" {
   tab = open_tab("/")
   tab.resize(390, 800)
   file_all(tab, card => (card.right_pile() + 1) % 3)
-  tab.point_at("Mark my sort", 60.0, 30.0)
+  mark = tab.bounding_box("Mark my sort")
+  tab.point_at("Mark my sort", 60.0, 42.0)
   tab.double_click("Mark my sort")
   expect tab.is_visible("No mistaken rule stands out.")
+  pointer = BoundingBox { x: mark.x + 60.0, y: mark.y + 42.0, width: 0.1, height: 0.1 }
+  expect tab.bounding_box("Deal the next hand").overlaps(pointer)
 }
 
 test "every screen fits a small phone" {

@@ -64,6 +64,7 @@ view Hands(rows: List<Row>) {
 
   <data_table.Table table={@table} label="Marked hands">
     view cell(row, field) {
+      if field == "hand" { <span class="narrow-only">"Hand "</span> }
       if field == "right" {
         <span class="pips" aria-hidden="true">
           for at in 0..hand_size { <i class.lit={at < row.right}></i> }

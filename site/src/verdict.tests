@@ -70,9 +70,18 @@ fn mark_sort(sort: [(Assembly, Part)]) -> BrowserTab {
   tab
 }
 
-test "a lead of one card is only called a hint, and a tie with the correct rule isn't named" {
+test "a lead of one card is only called a hint" {
   tab = mark_sort([(vault_door(), :layers), (tent(), :inner), (house_wall(), :layers)])
   expect mentioned(tab) == [:thickest] and tab.is_visible("By a single card, your sort hints at")
+}
+
+test "a rule that only ties with the correct one isn't named" {
+  tab = mark_sort([
+    (vault_door(), :layers), (vault_door(), :outer), (tent(), :inner), (house_wall(), :layers),
+  ])
+  expect mentioned(tab) == []
+  expect tab.texts(css(".tally"))[1..]
+    == ["The correct rule 3 of 4", "The best of 7 mistaken rules 3 of 4"]
 }
 
 test "rules that fit equally well are both named" {
