@@ -30,8 +30,7 @@ pub view Verdict(placements: [Placement]) {
         }
       }
       <div class="next">
-        // This can appear under a double click on Mark, which mustn't throw the feedback away.
-        <button class="primary" on.click={if event.click_count < 2 { study.deal_next() }}>
+        <button class="primary" on.click={study.deal_next()}>
           "Deal the next hand"<Icon name={icons.arrow_right}/>
         </button>
         <p>{next_aim(named.size)}</p>
