@@ -75,3 +75,15 @@ test "a key that's pressed in the middle of a drag files no second card" {
   wait(1s)
   expect titles_in(tab, ".pile") == top and tab.is_visible("8 of 9 left to file")
 }
+
+test "a card that's dropped above another stays above it" {
+  tab = open_tab("/")
+  first = titles_in(tab, ".deck")
+  tab.click("File under Outer surface")
+  wait(1s)
+  second = titles_in(tab, ".deck")
+  carry_top_card(tab, ".pile.part-outer ul")
+  tab.pointer_up()
+  wait(1s)
+  expect titles_in(tab, ".pile.part-outer") == second + first
+}

@@ -3,7 +3,8 @@
 // How a solid is drawn in cross-section.
 pub type Texture = brick | stone | fluff | metal | copper | glass | plastic | fiber | gap
 
-// k is the thermal conductivity in W/m·K. These are typical textbook values.
+// k is the thermal conductivity in W/m·K. These are typical textbook values. A saved card holds
+// just the name of its material, so to correct a k, add a material and leave the old one here.
 pub table Material | label: Str        | k: F64 | texture: Texture {
   trapped_air      | "Trapped air"     | 0.026  | :gap
   foam             | "Foam"            | 0.03   | :fluff

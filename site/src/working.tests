@@ -1,24 +1,24 @@
 import json
 import test_tabs { BrowserTab, css, open_tab }
 import ./hand { Hand }
-import ./samples { card_for, house_wall, tent }
+import ./samples { capillary, card_for, house_wall, tent }
 import ./session { Session }
 
 with test_tabs
 
-fn open_house_wall() -> BrowserTab {
+fn open_working(assembly: Assembly) -> BrowserTab {
   var session = Session(1)
-  session.hand = Hand([card_for(house_wall(), title: "House"), card_for(tent(), title: "Tent")])
+  session.hand = Hand([card_for(assembly), card_for(tent(), title: "Tent")])
   for index in 0..2 { session.hand.file(index, :layers) }
   tab = open_tab("/")
   tab.store(:local, "session", json.encode(session))
   tab.click("Mark my sort")
-  tab.click("See the working for House")
+  tab.click("See the working for Sample")
   tab
 }
 
 test "the working lists each resistance and its drop" {
-  tab = open_house_wall()
+  tab = open_working(house_wall())
   expect tab.texts(css("dialog tbody tr")) == [
     "Inner surface 1 / 10 0.100 1.0°",
     "Mineral wool 0.1 / 0.04 2.50 25.0°",
@@ -33,7 +33,7 @@ test "the working lists each resistance and its drop" {
 }
 
 test "changing the numbers redraws the copy, and leaves the card and its mark alone" {
-  tab = open_house_wall()
+  tab = open_working(house_wall())
   saved = tab.stored(:local, "session")
   tab.type("Material of layer 1", "glass")
   tab.type("Inner h", "0")
@@ -51,15 +51,23 @@ test "changing the numbers redraws the copy, and leaves the card and its mark al
 }
 
 test "the card's own numbers come back on request, and on opening it again" {
-  tab = open_house_wall()
+  tab = open_working(house_wall())
   tab.type("Inner h", "0")
   if each(true, false) {
     tab.click("Back to the card")
   } else {
     tab.click("Close")
-    tab.click("See the working for House")
+    tab.click("See the working for Sample")
   }
 
   expect tab.texts(css("dialog .share b")) == ["1.0°", "27.5°", "0.5°"]
   expect tab.value("Inner h") == "7" and tab.is_disabled("Back to the card")
+}
+
+test "widening a narrow pipe hands the lead to its outer surface" {
+  tab = open_working(capillary())
+  expect tab.has_text(css("dialog .largest"), "inner")
+  tab.type("Inner diameter", "30")
+  expect tab.texts(css("dialog tbody tr"))[0] == "Inner surface 1 / (80 × π × 0.1) 0.0398 6.9°"
+  expect tab.is_visible("With these numbers, the outer surface resists most.")
 }
