@@ -1,4 +1,4 @@
-.board { display: grid; grid-template-columns: repeat(4, minmax(0, 1fr)); gap: 0.85rem }
+.board { display: grid; grid-template-columns: minmax(16.3rem, 1fr) repeat(3, minmax(0, 1fr)); gap: 0.85rem }
 .deck { position: sticky; top: 0.5rem; align-self: start; padding-right: 0.85rem }
 .deck header { display: block; padding: 0.95rem 0 0.8rem }
 .deck h2 { font-size: 1.3rem }

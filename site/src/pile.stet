@@ -2,9 +2,9 @@
 import ./assembly { Part }
 
 table caption(part: Part) -> Str {
-  :inner  => "Where the inside fluid meets the solid"
-  :layers => "All of the layers, added together"
-  :outer  => "Where the solid meets the outside fluid"
+  :inner  => "The film of fluid on the inside"
+  :layers => "All the layers, added together"
+  :outer  => "The film of fluid on the outside"
 }
 
 // A sketch of the temperature when this part resists most, and of where that part lies.
