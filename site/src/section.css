@@ -1,4 +1,4 @@
-.section { position: relative }
+.section { position: relative; container-type: inline-size }
 svg { display: block; width: 100% }
 .leader { fill: var(--foreground); stroke: var(--foreground); stroke-width: 0.8 }
 
@@ -13,4 +13,4 @@ svg { display: block; width: 100% }
 
 .reading:last-child { inset: 0 0.75rem 0 auto; text-align: right }
 .reading span { font-size: 0.72rem }
-.reading b { font-size: 1rem }
+.reading b { font-size: min(1rem, 6.4cqw) }
