@@ -12,6 +12,8 @@ pub data Printed {
   layers: List<(F64, F64)>,
   outer_h: F64,
   temperatures: List<F64>,
+  // The same numbers again, with the words and the units beside them.
+  lines: List<Text>,
 }
 
 // The number that each match begins with.
@@ -32,6 +34,7 @@ pub fn read_top_card(tab: BrowserTab) -> Printed {
     layers: numbers_at(tab, ".deck .given.part-layers b").chunks(2).map(pair => (pair[0], pair[1])),
     outer_h: numbers_at(tab, ".deck .given.part-outer b")[0],
     temperatures: numbers_at(tab, ".deck .reading b"),
+    lines: tab.texts(css(".deck .reading")) + tab.texts(css(".deck .givens p")),
   }
 }
 

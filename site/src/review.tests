@@ -1,5 +1,5 @@
 import test_tabs { BrowserTab, css, open_tab }
-import ./pupil { file_all, numbers_at, titles_in }
+import ./pupil { Printed, file_all, numbers_at, titles_in }
 
 with test_tabs
 
@@ -10,11 +10,29 @@ fn fall_of(tab: BrowserTab, selector: Str) -> F64 {
   numbers[numbers.size - 1] - numbers[1]
 }
 
+fn lines_on(tab: BrowserTab, card: Printed, temperatures: Str) -> List<Text> {
+  at = card.selector()
+  tab.texts(css("{at} {temperatures}")) + tab.texts(css("{at} .givens p"))
+}
+
 test "sums from the numbers on the screen get every card right" {
   tab = open_tab("/")
   file_all(tab, card => card.right_pile())
   tab.click("Mark my sort")
   expect tab.count(css(".right .mark"), showing: "which is right.") == 9
+}
+
+test "a card reads the same in the deck, in its pile and once it's marked" {
+  tab = open_tab("/")
+  cards = file_all(tab, _ => 1)
+  for card in cards {
+    expect lines_on(tab, card, temperatures: ".reading") == card.lines
+  }
+
+  tab.click("Mark my sort")
+  for card in cards {
+    expect lines_on(tab, card, temperatures: "text:not(.at-face)") == card.lines
+  }
 }
 
 test "a hand is marked only when it's all filed, and then can't be changed" {

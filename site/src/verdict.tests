@@ -1,10 +1,8 @@
-import json
 import test_tabs { BrowserTab, css, open_tab }
 import ./assembly { Assembly, Part }
-import ./hand { Hand }
 import ./pupil { file_all }
 import ./samples { card_for, house_wall, tent, vault_door }
-import ./session { Session }
+import ./staged
 
 with test_tabs
 
@@ -61,13 +59,7 @@ test "a sort that's wrong in no known way isn't given a name" {
 
 // Marks a hand of these assemblies, each filed in the pile beside it.
 fn mark_sort(sort: [(Assembly, Part)]) -> BrowserTab {
-  var session = Session(1)
-  session.hand = Hand(sort.map(it => card_for(it.0)))
-  for index, (_, pile) in sort { session.hand.file(index, pile) }
-  tab = open_tab("/")
-  tab.store(:local, "session", json.encode(session))
-  tab.click("Mark my sort")
-  tab
+  staged.open_marked(sort.map(((assembly, pile)) => (card_for(assembly), pile)))
 }
 
 test "a lead of one card is only called a hint" {

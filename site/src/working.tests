@@ -1,18 +1,12 @@
-import json
-import test_tabs { BrowserTab, css, open_tab }
-import ./hand { Hand }
+import test_tabs { BrowserTab, css }
 import ./samples { capillary, card_for, house_wall, tent }
-import ./session { Session }
+import ./staged
 
 with test_tabs
 
 fn open_working(assembly: Assembly) -> BrowserTab {
-  var session = Session(1)
-  session.hand = Hand([card_for(assembly), card_for(tent(), title: "Tent")])
-  for index in 0..2 { session.hand.file(index, :layers) }
-  tab = open_tab("/")
-  tab.store(:local, "session", json.encode(session))
-  tab.click("Mark my sort")
+  (card, other) = (card_for(assembly), card_for(tent(), title: "Tent"))
+  tab = staged.open_marked([(card, :layers), (other, :layers)])
   tab.click("See the working for Sample")
   tab
 }

@@ -1,0 +1,28 @@
+// Opens the page on cards of a test's choosing, by way of its saved session.
+import json
+import test_tabs { BrowserTab, open_tab }
+import ./assembly { Part }
+import ./card { Card }
+import ./hand { Hand }
+import ./mistakes { Mistake }
+
+pub fn saved_session(hand: Hand) -> Text {
+  json.fill(`{"hand": ?, "ranking": ?}`, hand, Mistake.all.map(mistake => "{mistake.name}"))
+}
+
+pub fn open_saved(session: Str) -> BrowserTab {
+  tab = open_tab("/")
+  tab.store(:local, "session", session)
+  tab
+}
+
+pub fn open_deck(cards: [Card]) -> BrowserTab { open_saved(saved_session(Hand(cards))) }
+
+// Each card is filed in the pile beside it, and then the page marks them.
+pub fn open_marked(sort: [(Card, Part)]) -> BrowserTab {
+  var hand = Hand(sort.map(((card, _)) => card))
+  for index, (_, pile) in sort { hand.file(index, pile) }
+  tab = open_saved(saved_session(hand))
+  tab.click("Mark my sort")
+  tab
+}
