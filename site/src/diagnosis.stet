@@ -26,6 +26,15 @@ pub fn diagnose(placements: [Placement]) -> List<Mistake> {
 
   claim every mistake: Mistake { result.has(mistake) == is_named(mistake, placements) }
 
+  // The whole rule for a hand of nine, written out so that a slip in `is_named` can't change it.
+  claim if placements.size == 9 {
+    every mistake: Mistake {
+      explained = count_explained(mistake, placements)
+      is_best = every other: Mistake { count_explained(other, placements) <= explained }
+      result.has(mistake) == (explained >= 7 and explained > count_right(placements) and is_best)
+    }
+  }
+
   // Nobody who got every card right is told that they have a misconception.
   claim if every placement in placements { placement.is_right() } { result.is_empty() }
 

@@ -29,6 +29,17 @@ test "a rule that wins but explains little isn't named" {
   expect diagnose(sort).is_empty()
 }
 
+// The outer surface is right for a vault door, and only :thickest and :only_solids blame its
+// layers. No rule blames a house wall's outer surface.
+test "a rule is named on seven cards of nine, and not on six" {
+  (doors, is_enough) = each((6, false), (7, true))
+  sort = List.filled(doors, Placement { card: card_for(vault_door()), pile: :layers })
+    + List.filled(9 - doors, Placement { card: card_for(house_wall()), pile: :outer })
+  expect count_explained(:thickest, sort) == doors and count_right(sort) == 0
+  named: List<Mistake> = if is_enough { [:thickest, :only_solids] } else { [] }
+  expect diagnose(sort) == named
+}
+
 test "only the best fit is named, unless two fit equally" {
   expect diagnose(sort_of([:layers, :inner, :outer, :inner, :layers])) == [:highest_h]
   expect diagnose(sort_of([:layers, :layers, :layers, :inner, :outer])) == [:thickest, :insulator]
