@@ -1,5 +1,5 @@
 // The mistaken rules that students sort by, and where each would file a card.
-import ./assembly { Assembly, Part }
+import ./assembly { Assembly, Fluid, Part }
 import ./card { Card }
 import ./heat
 
@@ -36,4 +36,33 @@ fn unless_layers(card: Card, surface: Part) -> Part {
 fn side_with_more(card: Card, inner: F64, outer: F64) -> Part {
   if inner == outer { return heat.resistances(card.assembly).larger_surface() }
   if inner > outer { :inner } else { :outer }
+}
+
+// Each rule does what lessons.stet tells the student that it does. The numbers are written out
+// again on purpose, so that changing one above can't leave its lesson behind.
+pub proof fn rules_match_lessons(card: Card) {
+  spec layers = card.assembly.layers
+  claim picks_layers(:thickest, card) == any layer in layers { layer.mm >= 20.0 }
+  claim picks_layers(:insulator, card) == any layer in layers { layer.material.k <= 0.3 }
+  claim picks_layers(:only_solids, card) and not picks_layers(:lowest_h, card)
+  claim picks_layers(:highest_h, card) == (card.answer() == :layers)
+  claim picks_layers(:hot_side, card) == (card.answer() == :layers)
+
+  claim if sides(:lowest_h, card) is some((blamed, other)) { blamed.h <= other.h }
+  claim if sides(:highest_h, card) is some((blamed, other)) { blamed.h >= other.h }
+  claim if sides(:hot_side, card) is some((blamed, other)) { blamed.celsius > other.celsius }
+
+  // A wall or a window is never evidence that someone misunderstands pipes.
+  claim if card.assembly.shape is :flat { Mistake.flat_pipe.pick(card) == card.answer() }
+}
+
+spec fn picks_layers(mistake: Mistake, card: Card) -> Bool { mistake.pick(card) == :layers }
+
+// The fluid whose surface a rule blames, and then the other one.
+spec fn sides(mistake: Mistake, card: Card) -> (Fluid, Fluid)? {
+  match mistake.pick(card) {
+    :inner => (card.assembly.inner, card.assembly.outer)
+    :layers => none
+    :outer => (card.assembly.outer, card.assembly.inner)
+  }
 }

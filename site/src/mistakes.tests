@@ -1,3 +1,5 @@
+import ./assembly { Layer }
+import ./lessons
 import ./samples { capillary, card_for, fluid, house_wall, pane, tent, vault_door }
 
 fn picks(mistake: Mistake) -> Text {
@@ -22,4 +24,23 @@ test "the hot side can be the outside" {
 test "equal coefficients give a rule about h nothing to get wrong" {
   card = card_for(Assembly { ..capillary(), outer: fluid(0, 80.0) })
   expect each(Mistake.lowest_h, Mistake.highest_h).pick(card) == :inner
+}
+
+// The inner surface is the right answer for all the layers that are tried here.
+fn pick_for(mistake: Mistake, layers: List<Layer>) -> Part {
+  mistake.pick(card_for(Assembly { ..tent(), layers }))
+}
+
+test "a layer is thick from 20 mm, as the lesson says, and two thin ones don't add up" {
+  (thick, thin) = (Layer { material: :steel, mm: 20.0 }, Layer { material: :steel, mm: 19.9 })
+  expect lessons.flaw(:thickest).contains("a layer of 20 mm or more")
+  expect pick_for(:thickest, [thin, thick]) == :layers
+  expect pick_for(:thickest, [thin, thin]) == :inner
+}
+
+test "paint's k of 0.3 makes it a poor conductor, as the lesson says, and plaster's 0.5 doesn't" {
+  (paint, plaster) = (Layer { material: :paint, mm: 1.0 }, Layer { material: :plaster, mm: 1.0 })
+  expect lessons.flaw(:insulator).contains("any layer with a k of 0.3 or less")
+  expect pick_for(:insulator, [plaster, paint]) == :layers
+  expect pick_for(:insulator, [plaster]) == :inner
 }
