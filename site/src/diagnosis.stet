@@ -58,7 +58,37 @@ pub fn rank(placements: [Placement], earlier: [Mistake]) -> List<Mistake> {
     count_explained(result[at - 1], placements) >= count_explained(result[at], placements)
   }
 
-  Mistake.all.sorted_by(
+  // A mistake overtakes one that was ranked above it only by explaining more of this sort.
+  claim every later in 0..result.size {
+    every at in 0..later {
+      (one, other) = (result[at], result[later])
+      if earlier.find(one) is some(was) and earlier[..was].has(other) {
+        count_explained(one, placements) > count_explained(other, placements)
+      }
+    }
+  }
+
+  claim if diagnose(placements) is [named] { result[0] == named }
+
+  ranking = Mistake.all.sorted_by(
     mistake => (-count_explained(mistake, placements), earlier.find(mistake) else 0)
   )
+
+  // The first fits as well as any other, so it's named if any is.
+  prove every mistake in ranking {
+    count_explained(mistake, placements) <= count_explained(ranking[0], placements)
+  }
+
+  prove every mistake: Mistake { ranking.has(mistake) }
+  prove every mistake: Mistake {
+    count_explained(mistake, placements) <= count_explained(ranking[0], placements)
+  }
+
+  prove every mistake: Mistake {
+    if is_named(mistake, placements) { is_named(ranking[0], placements) }
+  }
+
+  prove if diagnose(placements) is [named] { diagnose(placements).has(named) }
+  prove if diagnose(placements) is [_] { diagnose(placements).has(ranking[0]) }
+  ranking
 }

@@ -37,6 +37,17 @@ pub fn Session.deal_next(edit self, seed: Int) {
   // No hand's marks are lost, changed or counted twice.
   claim @outcomes() == (old self).outcomes()
 
+  // The ranking follows on from the earlier one, and the new cards separate its top three.
+  claim if old @hand.is_marked {
+    @ranking == diagnosis.rank(old @hand.placements, old @ranking)
+      and separates(@hand, @ranking[..3])
+  }
+
+  // The verdict promises "cards where this rule leads you astray".
+  claim if old @hand.is_marked and diagnosis.diagnose(old @hand.placements) is [named] {
+    any placement in @hand.placements { named.pick(placement.card) != placement.card.answer() }
+  }
+
   if not @hand.is_marked { return }
   recent = @hand.placements.map(placement => placement.card.title)
   @earlier = @outcomes()
@@ -48,5 +59,15 @@ fn outcome_of(hand: Hand) -> Outcome {
   Outcome {
     right: diagnosis.count_right(hand.placements),
     named: diagnosis.diagnose(hand.placements),
+  }
+}
+
+// Any two of these mistakes and the correct rule disagree on at least two cards.
+spec fn separates(hand: Hand, suspects: [Mistake]) -> Bool {
+  cards = hand.placements.map(placement => placement.card)
+  every one in suspects {
+    cards.count(card => one.pick(card) != card.answer()) >= 2 and every other in suspects {
+      one == other or cards.count(card => one.pick(card) != other.pick(card)) >= 2
+    }
   }
 }
