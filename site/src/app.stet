@@ -12,6 +12,10 @@ import ./study
 import ./textures { Patterns }
 import ./verdict { Verdict }
 
+// The saved session changes only by a move, unless the student has agreed to erase it.
+claim never uses Storage.set except [study.make_move, study.start_over, study.keep_first_hand]
+claim before study.start_over() { dialog.confirm returned true }
+
 // The button that was pressed has gone, so reading starts again from the top.
 task start_screen {
   restart on study.hand.is_marked

@@ -1,5 +1,7 @@
 // A run of hands, each dealt in the light of the one before.
 import json { Json }
+import ./assembly { Part }
+import ./card { Card }
 import ./dealer
 import ./diagnosis
 import ./hand { Hand }
@@ -7,12 +9,16 @@ import ./mistakes { Mistake }
 
 pub data Outcome { right: Size, named: List<Mistake> }
 
+// All that a student can do to a session.
+pub type Move = file(index: Int, pile: Part?, before: Int?) | mark | deal_next(seed: Int)
+
 pub type Session {
-  pub hand: Hand,
+  pub readonly hand: Hand,
   // The ranking that this hand was dealt for, with the likeliest mistake first.
   ranking: List<Mistake>,
   earlier: List<Outcome> = [],
 }
+  claim every method { keeps_marks(old self, self) }
 
 pub Session is Json
 
@@ -29,8 +35,31 @@ pub fn Session.outcomes(self) -> List<Outcome> {
   outcomes
 }
 
+// A tab that was asleep may have `seen` a hand that another tab has since changed. A press there
+// mustn't file or mark cards that the student hasn't seen, so it does nothing and returns false.
+pub fn Session.apply(edit self, move: Move, seen: Session) -> Bool {
+  claim result == (old self == seen)
+  claim result or identical(self, old self)
+  claim if result and not old @hand.is_marked {
+    match move {
+      :file(index, pile, _) => @hand.placements[index].pile == pile and not @hand.is_marked
+      :mark => @hand.is_marked == @hand.is_sorted() and @hand.placements == seen.hand.placements
+      :deal_next(_) => identical(self, old self)
+    }
+  }
+
+  if self != seen { return false }
+  match move {
+    :file(index, pile, before) => @hand.file(index, pile, before: before)
+    :mark => _ = @hand.mark()
+    :deal_next(seed) => @deal_next(seed)
+  }
+
+  true
+}
+
 // Does nothing unless this hand has been marked.
-pub fn Session.deal_next(edit self, seed: Int) {
+fn Session.deal_next(edit self, seed: Int) {
   claim if not old @hand.is_marked { identical(self, old self) }
   claim not @hand.is_marked
 
@@ -56,15 +85,32 @@ pub fn Session.deal_next(edit self, seed: Int) {
 }
 
 fn outcome_of(hand: Hand) -> Outcome {
+  claim result.right == diagnosis.count_right(hand.placements)
+  claim every mistake in result.named {
+    diagnosis.count_explained(mistake, hand.placements) > result.right
+  }
+
   Outcome {
     right: diagnosis.count_right(hand.placements),
     named: diagnosis.diagnose(hand.placements),
   }
 }
 
+// A hand keeps its cards until it's marked, and then can only give way to the next hand. Its result
+// stays on the record.
+spec fn keeps_marks(was: Session, now: Session) -> Bool {
+  if was.hand.is_marked {
+    now.outcomes() == was.outcomes() and (identical(now, was) or not now.hand.is_marked)
+  } else {
+    now.earlier == was.earlier and cards_of(now.hand) == cards_of(was.hand)
+  }
+}
+
+spec fn cards_of(hand: Hand) -> [Card] { hand.placements.map(placement => placement.card) }
+
 // Any two of these mistakes and the correct rule disagree on at least two cards.
 spec fn separates(hand: Hand, suspects: [Mistake]) -> Bool {
-  cards = hand.placements.map(placement => placement.card)
+  cards = cards_of(hand)
   every one in suspects {
     cards.count(card => one.pick(card) != card.answer()) >= 2 and every other in suspects {
       one == other or cards.count(card => one.pick(card) != other.pick(card)) >= 2

@@ -2,7 +2,7 @@
 import storage
 import widgets/toasts
 import ./assembly { Part }
-import ./session { Session }
+import ./session { Move, Session }
 
 var first_session = Session(new_seed())
 live saved = storage.slot("session", @first_session)
@@ -18,24 +18,15 @@ task keep_first_hand {
   if @saved.found is none { @saved.set(@first_session) }
 }
 
-// A tab that was asleep may show a hand that another tab has since changed. A press there mustn't
-// file or mark cards that the student hasn't seen.
-fn change(step: pure fn(edit Session)) {
+fn make_move(move: Move) {
   seen = copy @current
-  is_up_to_date = @saved.change(latest => {
-    if latest != seen { return false }
-    step(edit latest)
-    true
-  })
-
+  is_up_to_date = @saved.change(latest => latest.apply(move, seen))
   if not is_up_to_date {
     toasts.show("This hand was changed in another tab. Here it is now.")
   }
 }
 
-pub fn file(index: Int, pile: Part?, before: Int? = none) {
-  change(it => it.hand.file(index, pile, before: before))
-}
+pub fn file(index: Int, pile: Part?, before: Int? = none) { make_move(:file(index, pile, before)) }
 
 // The card goes on top of its pile, where it can be seen without scrolling.
 pub fn file_top_card(part: Part) {
@@ -44,13 +35,8 @@ pub fn file_top_card(part: Part) {
 
 pub fn put_back(index: Int) { file(index, none, before: @deck.first()) }
 
-pub fn mark() {
-  change(it => { _ = it.hand.mark() })
-}
+pub fn mark() { make_move(:mark) }
 
-pub fn deal_next() {
-  seed = new_seed()
-  change(it => it.deal_next(seed))
-}
+pub fn deal_next() { make_move(:deal_next(new_seed())) }
 
 pub fn start_over() { @saved.set(Session(new_seed())) }

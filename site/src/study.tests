@@ -1,8 +1,8 @@
-import json
 import test_tabs { css, open_tab }
 import ./hand { Hand }
 import ./pupil { file_all, read_top_card, titles_in }
 import ./samples { card_for, pane }
+import ./staged
 
 with test_tabs
 
@@ -32,21 +32,19 @@ test "two tabs share one hand, which is marked in both" {
 test "a tab that missed a change doesn't mark cards that it never showed" {
   tab = open_tab("/")
   file_all(tab, _ => 1)
-  var unseen = Session(99)
-  for index in 0..9 { unseen.hand.file(index, :outer) }
-  tab.store(:local, "session", json.encode(unseen), is_heard: false)
+  var unseen = copy Session(99).hand
+  for index in 0..9 { unseen.file(index, :outer) }
+  tab.store(:local, "session", staged.saved_session(unseen), is_heard: false)
   tab.click("Mark my sort")
   expect tab.count(css(".mark")) == 0 and titles_in(tab, ".pile.part-outer").size == 9
   expect tab.has_text(css(".toast"), "another tab")
 }
 
 test "a saved card that has become a near tie isn't shown" {
-  var session = Session(1)
-  session.hand = Hand([card_for(pane(8.0, 4.0, 25.25), title: "Saved pane")])
-  tab = open_tab("/")
-  tab.store(:local, "session", json.encode(session))
+  text = staged.saved_session(Hand([card_for(pane(8.0, 4.0, 25.25), title: "Saved pane")]))
+  tab = staged.open_saved(text)
   expect titles_in(tab, ".deck") == ["Saved pane"]
-  tab.store(:local, "session", json.encode(session).replace("25.25", "9"))
+  tab.store(:local, "session", text.replace("25.25", "9"))
   tab.reload()
   expect tab.is_visible("9 of 9 left to file")
 }
@@ -58,4 +56,23 @@ test "a hand can be played when nothing can be saved" {
   tab.click("Mark my sort")
   tab.click("Deal the next hand")
   expect tab.is_visible("Hand 2")
+}
+
+test "a tab that missed the marking can't move a card or mark it again" {
+  tab = open_tab("/")
+  cards = file_all(tab, _ => 1)
+  sorted = tab.stored(:local, "session") else panic("nothing was saved")
+  marked = sorted.replace(`"is_marked":false`, `"is_marked":true`)
+  tab.store(:local, "session", marked, is_heard: false)
+  if each(true, false) { tab.click("Put back {cards[0].title}") } else { tab.click("Mark my sort") }
+  expect tab.count(css(".mark")) == 9 and tab.stored(:local, "session") == marked
+}
+
+test "the number keys do nothing to a marked hand" {
+  tab = open_tab("/")
+  file_all(tab, _ => 1)
+  tab.click("Mark my sort")
+  marked = tab.stored(:local, "session")
+  for key in ["1", "2", "3"] { tab.press(key) }
+  expect tab.count(css(".mark")) == 9 and tab.stored(:local, "session") == marked
 }
