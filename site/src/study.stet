@@ -18,6 +18,14 @@ task keep_first_hand {
   if @saved.found is none { @saved.set(@first_session) }
 }
 
+// The page falls back on its first session if what's saved is erased, so that mustn't hold cards
+// that have been marked.
+task retire_first_hand {
+  run while @hand.is_marked
+
+  @first_session = Session(new_seed())
+}
+
 fn make_move(move: Move) {
   seen = copy @current
   is_up_to_date = @saved.change(latest => latest.apply(move, seen))

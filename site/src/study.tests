@@ -76,3 +76,34 @@ test "the number keys do nothing to a marked hand" {
   for key in ["1", "2", "3"] { tab.press(key) }
   expect tab.count(css(".mark")) == 9 and tab.stored(:local, "session") == marked
 }
+
+test "marked cards don't come back in any tab when what's saved is erased" {
+  (one, other) = (open_tab("/"), open_tab("/"))
+  for _ in 0..2 {
+    marked = file_all(other, _ => 1)
+    other.click("Mark my sort")
+    for tab in [one, other] {
+      tab.store(:local, "session", none)
+      expect tab.is_visible("9 of 9 left to file") and not marked.has(read_top_card(tab))
+    }
+  }
+}
+
+test "marked cards don't come back in a tab that missed the erasing" {
+  tab = open_tab("/")
+  marked = file_all(tab, _ => 1)
+  tab.click("Mark my sort")
+  tab.store(:local, "session", none, is_heard: false)
+  tab.click("Deal the next hand")
+  expect tab.is_visible("9 of 9 left to file") and not marked.has(read_top_card(tab))
+}
+
+test "marks that couldn't be saved stay for as long as the tab is open" {
+  tab = open_tab("/")
+  tab.set_storage_full(true)
+  file_all(tab, _ => 1)
+  tab.click("Mark my sort")
+  tab.hide()
+  tab.show()
+  expect tab.count(css(".mark")) == 9
+}
