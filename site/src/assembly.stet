@@ -1,4 +1,6 @@
 // A wall, a pipe or a window, with a fluid on each side. These are all the numbers on a card.
+import json { Json }
+import ./first_layout { LayerV1 }
 import ./materials { Material, Medium }
 
 // The three things that heat has to cross, which are also the three piles.
@@ -16,7 +18,20 @@ pub type Shape = flat | pipe(bore_mm: Measure)
 
 // h is the surface coefficient in W/m²·K.
 pub data Fluid { medium: Medium, celsius: Celsius, h: Measure }
-pub data Layer { material: Material, mm: Measure }
+
+// k is the thermal conductivity in W/m·K.
+pub data Layer { material: Material, mm: Measure, k: Measure }
+
+pub Layer is Json {
+  version = 2
+  fn upgrade(take old: LayerV1) -> Layer {
+    Layer { material: old.material, mm: old.mm, k: first_layout.k_of(old.material) }
+  }
+}
+
+pub fn Layer.new(material: Material, mm: Measure) -> Layer {
+  Layer { material, mm, k: material.typical_k }
+}
 
 // The layers run from the inside to the outside.
 pub data Assembly { shape: Shape, inner: Fluid, layers: List<Layer>, outer: Fluid }

@@ -19,7 +19,7 @@ pub view Givens(assembly: Assembly) {
     for at, layer in assembly.layers key at {
       <p class="given part-layers">
         <span>"{layer.material.label}, " <b>"{layer.mm} mm"</b></span>
-        <span>" " <i>"k"</i> " = " <b>"{layer.material.k}"</b></span>
+        <span>" " <i>"k"</i> " = " <b>"{layer.k}"</b></span>
       </p>
     }
     <FluidLine fluid={assembly.outer} class="part-outer"/>

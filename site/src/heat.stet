@@ -79,10 +79,39 @@ fn surface_resistance(shape: Shape, h: F64, depth_mm: F64) -> F64 {
 
 fn layer_resistance(shape: Shape, layer: Layer, depth_mm: F64) -> F64 {
   match shape {
-    :flat => layer.mm / 1000.0 / layer.material.k
+    :flat => layer.mm / 1000.0 / layer.k
     :pipe(bore_mm) => {
       radius_mm = bore_mm / 2.0 + depth_mm
-      ((radius_mm + layer.mm) / radius_mm).ln() / (tau * layer.material.k)
+      ((radius_mm + layer.mm) / radius_mm).ln() / (tau * layer.k)
     }
   }
+}
+
+// Only the numbers on a card count. Nothing is looked up by a name, which is why correcting a k in
+// materials.stet can't change the answer to a card that has been dealt.
+pub proof fn only_numbers_count(one: Assembly, other: Assembly) {
+  require identical(one.shape, other.shape) and one.layers.size == other.layers.size
+  require identical(one.inner.h, other.inner.h) and identical(one.outer.h, other.outer.h)
+  require every at in 0..one.layers.size {
+    identical(one.layers[at].mm, other.layers[at].mm)
+      and identical(one.layers[at].k, other.layers[at].k)
+  }
+
+  claim identical(resistances(one), resistances(other))
+
+  prove every at in 0..=one.layers.size {
+    identical(thickness_mm(one.layers[..at]), thickness_mm(other.layers[..at]))
+  } by {
+    same_thickness(one.layers[..at], other.layers[..at])
+  }
+
+  same_thickness(one.layers, other.layers)
+  prove identical(layer_resistances(one), layer_resistances(other))
+}
+
+proof fn same_thickness(one: [Layer], other: [Layer]) {
+  require one.size == other.size and every at in 0..one.size { identical(one[at].mm, other[at].mm) }
+  claim identical(thickness_mm(one), thickness_mm(other))
+
+  if one.size > 0 { same_thickness(one[..one.size - 1], other[..other.size - 1]) }
 }

@@ -3,33 +3,33 @@
 // How a solid is drawn in cross-section.
 pub type Texture = brick | stone | fluff | metal | copper | glass | plastic | fiber | gap
 
-// k is the thermal conductivity in W/m·K. These are typical textbook values. A saved card holds
-// just the name of its material, so to correct a k, add a material and leave the old one here.
-pub table Material | label: Str        | k: F64 | texture: Texture {
-  trapped_air      | "Trapped air"     | 0.026  | :gap
-  foam             | "Foam"            | 0.03   | :fluff
-  mineral_wool     | "Mineral wool"    | 0.04   | :fluff
-  cardboard        | "Cardboard"       | 0.1    | :fiber
-  pine             | "Pine"            | 0.12   | :fiber
-  rubber           | "Rubber"          | 0.16   | :plastic
-  acrylic          | "Acrylic"         | 0.19   | :glass
-  silicone         | "Silicone"        | 0.2    | :plastic
-  vinyl            | "Vinyl"           | 0.2    | :plastic
-  nylon            | "Nylon"           | 0.25   | :plastic
-  ptfe             | "PTFE"            | 0.25   | :plastic
-  snow             | "Packed snow"     | 0.25   | :gap
-  paint            | "Epoxy paint"     | 0.3    | :plastic
-  plaster          | "Plaster"         | 0.5    | :stone
-  brick            | "Brick"           | 0.72   | :brick
-  firebrick        | "Firebrick"       | 1.0    | :brick
-  glass            | "Glass"           | 1.0    | :glass
-  limescale        | "Limescale"       | 1.2    | :stone
-  concrete         | "Concrete"        | 1.4    | :stone
-  granite          | "Granite"         | 2.8    | :stone
-  stainless        | "Stainless steel" | 15.0   | :metal
-  steel            | "Steel"           | 45.0   | :metal
-  cast_iron        | "Cast iron"       | 52.0   | :metal
-  copper           | "Copper"          | 400.0  | :copper
+// The thermal conductivities, in W/m·K, are textbook values. A layer takes its own copy when it's
+// dealt, so correcting one here changes only the cards that are dealt afterward.
+pub table Material | label: Str        | typical_k: F64 | texture: Texture {
+  trapped_air      | "Trapped air"     | 0.026          | :gap
+  foam             | "Foam"            | 0.03           | :fluff
+  mineral_wool     | "Mineral wool"    | 0.04           | :fluff
+  cardboard        | "Cardboard"       | 0.1            | :fiber
+  pine             | "Pine"            | 0.12           | :fiber
+  rubber           | "Rubber"          | 0.16           | :plastic
+  acrylic          | "Acrylic"         | 0.19           | :glass
+  silicone         | "Silicone"        | 0.2            | :plastic
+  vinyl            | "Vinyl"           | 0.2            | :plastic
+  nylon            | "Nylon"           | 0.25           | :plastic
+  ptfe             | "PTFE"            | 0.25           | :plastic
+  snow             | "Packed snow"     | 0.25           | :gap
+  paint            | "Epoxy paint"     | 0.3            | :plastic
+  plaster          | "Plaster"         | 0.5            | :stone
+  brick            | "Brick"           | 0.72           | :brick
+  firebrick        | "Firebrick"       | 1.0            | :brick
+  glass            | "Glass"           | 1.0            | :glass
+  limescale        | "Limescale"       | 1.2            | :stone
+  concrete         | "Concrete"        | 1.4            | :stone
+  granite          | "Granite"         | 2.8            | :stone
+  stainless        | "Stainless steel" | 15.0           | :metal
+  steel            | "Steel"           | 45.0           | :metal
+  cast_iron        | "Cast iron"       | 52.0           | :metal
+  copper           | "Copper"          | 400.0          | :copper
 }
 
 pub type Phase = gas | liquid | changing

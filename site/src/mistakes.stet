@@ -16,7 +16,7 @@ pub fn Mistake.pick(self, card: Card) -> Part {
   (inner, outer) = (assembly.inner, assembly.outer)
   match self {
     :thickest => layers_if(card, assembly.layers.any(layer => layer.mm >= thick_mm))
-    :insulator => layers_if(card, assembly.layers.any(layer => layer.material.k <= insulating_k))
+    :insulator => layers_if(card, assembly.layers.any(layer => layer.k <= insulating_k))
     :only_solids => :layers
     :lowest_h => side_with_more(card, -inner.h, -outer.h)
     :highest_h => unless_layers(card, side_with_more(card, inner.h, outer.h))
@@ -43,7 +43,7 @@ fn side_with_more(card: Card, inner: F64, outer: F64) -> Part {
 pub proof fn rules_match_lessons(card: Card) {
   spec layers = card.assembly.layers
   claim picks_layers(:thickest, card) == any layer in layers { layer.mm >= 20.0 }
-  claim picks_layers(:insulator, card) == any layer in layers { layer.material.k <= 0.3 }
+  claim picks_layers(:insulator, card) == any layer in layers { layer.k <= 0.3 }
   claim picks_layers(:only_solids, card) and not picks_layers(:lowest_h, card)
   claim picks_layers(:highest_h, card) == (card.answer() == :layers)
   claim picks_layers(:hot_side, card) == (card.answer() == :layers)

@@ -32,14 +32,14 @@ fn pick_for(mistake: Mistake, layers: List<Layer>) -> Part {
 }
 
 test "a layer is thick from 20 mm, as the lesson says, and two thin ones don't add up" {
-  (thick, thin) = (Layer { material: :steel, mm: 20.0 }, Layer { material: :steel, mm: 19.9 })
+  (thick, thin) = (Layer(:steel, 20.0), Layer(:steel, 19.9))
   expect lessons.flaw(:thickest).contains("a layer of 20 mm or more")
   expect pick_for(:thickest, [thin, thick]) == :layers
   expect pick_for(:thickest, [thin, thin]) == :inner
 }
 
 test "paint's k of 0.3 makes it a poor conductor, as the lesson says, and plaster's 0.5 doesn't" {
-  (paint, plaster) = (Layer { material: :paint, mm: 1.0 }, Layer { material: :plaster, mm: 1.0 })
+  (paint, plaster) = (Layer(:paint, 1.0), Layer(:plaster, 1.0))
   expect lessons.flaw(:insulator).contains("any layer with a k of 0.3 or less")
   expect pick_for(:insulator, [plaster, paint]) == :layers
   expect pick_for(:insulator, [plaster]) == :inner

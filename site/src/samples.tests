@@ -11,7 +11,7 @@ pub fn house_wall() -> Assembly {
   Assembly {
     shape: :flat,
     inner: fluid(20, 10.0),
-    layers: [Layer { material: :mineral_wool, mm: 100.0 }, Layer { material: :brick, mm: 180.0 }],
+    layers: [Layer(:mineral_wool, 100.0), Layer(:brick, 180.0)],
     outer: fluid(-9, 20.0),
   }
 }
@@ -21,7 +21,7 @@ pub fn lagged_pipe() -> Assembly {
   Assembly {
     shape: :pipe(50.0),
     inner: fluid(320, 60.0),
-    layers: [Layer { material: :steel, mm: 2.5 }, Layer { material: :mineral_wool, mm: 30.0 }],
+    layers: [Layer(:steel, 2.5), Layer(:mineral_wool, 30.0)],
     outer: fluid(5, 20.0),
   }
 }
@@ -31,7 +31,7 @@ pub fn pane(inner_h: Measure, mm: Measure, outer_h: Measure) -> Assembly {
   Assembly {
     shape: :flat,
     inner: fluid(20, inner_h),
-    layers: [Layer { material: :glass, mm }],
+    layers: [Layer(:glass, mm)],
     outer: fluid(0, outer_h),
   }
 }
@@ -43,16 +43,16 @@ pub fn card_for(assembly: Assembly, title: Str = "Sample") -> Card {
 
 // It's thick, but its resistances are 0.025, 0.004 and 0.125.
 pub fn vault_door() -> Assembly {
-  Assembly { ..pane(40.0, 1.0, 8.0), layers: [Layer { material: :steel, mm: 180.0 }] }
+  Assembly { ..pane(40.0, 1.0, 8.0), layers: [Layer(:steel, 180.0)] }
 }
 
 // It's a poor conductor, but its resistances are 0.125, 0.002 and 0.02.
 pub fn tent() -> Assembly {
-  Assembly { ..pane(8.0, 1.0, 50.0), layers: [Layer { material: :nylon, mm: 0.5 }] }
+  Assembly { ..pane(8.0, 1.0, 50.0), layers: [Layer(:nylon, 0.5)] }
 }
 
 // Its outer h is the lower, but its resistances are 3.98, 0.02 and 1.14.
 pub fn capillary() -> Assembly {
-  layers: List<Layer> = [Layer { material: :stainless, mm: 3.0 }]
+  layers: List<Layer> = [Layer(:stainless, 3.0)]
   Assembly { ..pane(80.0, 1.0, 40.0), shape: :pipe(1.0), layers }
 }

@@ -28,7 +28,7 @@ pub fn Scene.draw(self, edit rng: Rng) -> Card? {
   outer = draw_fluid(edit rng, @outer.0, @outer.1)
   var layers = List<Layer>()
   for (material, least, most) in @layers {
-    layers.push(Layer { material, mm: draw_number(edit rng, least, most) })
+    layers.push(Layer(material, draw_number(edit rng, least, most)))
   }
 
   Card.of(@title, @kind, Assembly { shape, inner, layers, outer })

@@ -20,10 +20,10 @@ pub type Session {
 }
   claim every method { keeps_marks(old self, self) }
 
-pub Session is Json
+pub Session is Json { is_saved = true }
 
 pub fn Session.new(seed: Int) -> Session {
-  Session { hand: Hand(dealer.deal(seed, Mistake.all)), ranking: Mistake.all }
+  Session { hand: deal_hand(seed, Mistake.all, []), ranking: Mistake.all }
 }
 
 pub fn Session.hand_number(self) -> Int { @earlier.size + 1 }
@@ -74,14 +74,26 @@ fn Session.deal_next(edit self, seed: Int) {
 
   // The verdict promises "cards where this rule leads you astray".
   claim if old @hand.is_marked and diagnosis.diagnose(old @hand.placements) is [named] {
-    any placement in @hand.placements { named.pick(placement.card) != placement.card.answer() }
+    misleads(@hand, named)
   }
 
   if not @hand.is_marked { return }
   recent = @hand.placements.map(placement => placement.card.title)
   @earlier = @outcomes()
   @ranking = diagnosis.rank(@hand.placements, @ranking)
-  @hand = Hand(dealer.deal(seed, @ranking, recent: recent))
+  @hand = deal_hand(seed, @ranking, recent)
+}
+
+fn deal_hand(seed: Int, ranking: [Mistake], recent: [Text]) -> Hand {
+  require ranking.size >= 3
+  claim not result.is_marked and separates(result, ranking[..3])
+  claim misleads(result, ranking[0])
+
+  cards = dealer.deal(seed, ranking, recent: recent)
+  hand = Hand(cards)
+  prove identical(cards_of(hand), cards)
+  prove cards.count(card => ranking[0].pick(card) != card.answer()) >= 2
+  hand
 }
 
 fn outcome_of(hand: Hand) -> Outcome {
@@ -107,6 +119,10 @@ spec fn keeps_marks(was: Session, now: Session) -> Bool {
 }
 
 spec fn cards_of(hand: Hand) -> [Card] { hand.placements.map(placement => placement.card) }
+
+spec fn misleads(hand: Hand, mistake: Mistake) -> Bool {
+  cards_of(hand).count(card => mistake.pick(card) != card.answer()) >= 2
+}
 
 // Any two of these mistakes and the correct rule disagree on at least two cards.
 spec fn separates(hand: Hand, suspects: [Mistake]) -> Bool {

@@ -1,14 +1,16 @@
 // Opens the page on cards of a test's choosing, by way of its saved session.
-import json
+import json { Json }
 import test_tabs { BrowserTab, open_tab }
 import ./assembly { Part }
 import ./card { Card }
 import ./hand { Hand }
 import ./mistakes { Mistake }
 
-pub fn saved_session(hand: Hand) -> Text {
-  json.fill(`{"hand": ?, "ranking": ?}`, hand, Mistake.all.map(mistake => "{mistake.name}"))
-}
+// Only session.stet can build a Session, but this is saved in the same way.
+data Staged { hand: Hand, ranking: List<Mistake> }
+Staged is Json { is_saved = true }
+
+pub fn saved_session(hand: Hand) -> Text { json.encode(Staged { hand, ranking: Mistake.all }) }
 
 pub fn open_saved(session: Str) -> BrowserTab {
   tab = open_tab("/")

@@ -1,4 +1,5 @@
 import test_tabs { css, open_tab }
+import ./assembly { Assembly, Layer }
 import ./hand { Hand }
 import ./pupil { file_all, read_top_card, titles_in }
 import ./samples { card_for, pane }
@@ -47,6 +48,23 @@ test "a saved card that has become a near tie isn't shown" {
   tab.store(:local, "session", text.replace("25.25", "9"))
   tab.reload()
   expect tab.is_visible("9 of 9 left to file")
+}
+
+// At today's k for glass, which is 1, the inner surface would be the answer.
+test "a saved card is shown and marked by its own k, even if its material's has been corrected" {
+  layers: List<Layer> = [Layer { material: :glass, mm: 10.0, k: 0.04 }]
+  card = card_for(Assembly { ..pane(10.0, 10.0, 20.0), layers })
+  tab = staged.open_marked([(card, :layers)])
+  tab.reload()
+  expect tab.texts(css(".given.part-layers")) == ["Glass, 10 mm k = 0.04"]
+  expect tab.texts(css(".score")) == ["1 of 1 right"]
+  tab.click("See the working for Sample")
+  expect tab.texts(css("dialog tbody tr"))[1] == "Glass 0.01 / 0.04 0.250 12.5°"
+  expect tab.texts(css("option[value=glass]")) == ["Glass, k = 0.04"]
+  tab.type("Material of layer 1", "plaster")
+  expect tab.texts(css("dialog tbody tr"))[1] == "Plaster 0.01 / 0.5 0.0200 2.4°"
+  tab.type("Material of layer 1", "glass")
+  expect tab.is_disabled("Back to the card")
 }
 
 test "a hand can be played when nothing can be saved" {

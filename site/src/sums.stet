@@ -45,9 +45,9 @@ fn surface_sum(shape: Shape, h: F64, depth_mm: F64) -> Text {
 
 fn layer_sum(assembly: Assembly, at: Int) -> Text {
   layer = assembly.layers[at]
-  :pipe(bore_mm) = assembly.shape else return "{tidy(layer.mm / 1000.0)} / {layer.material.k}"
+  :pipe(bore_mm) = assembly.shape else return "{tidy(layer.mm / 1000.0)} / {layer.k}"
   diameter = bore_mm + 2.0 * heat.thickness_mm(assembly.layers[..at])
-  "ln({tidy(diameter + 2.0 * layer.mm)} / {tidy(diameter)}) / (2π × {layer.material.k})"
+  "ln({tidy(diameter + 2.0 * layer.mm)} / {tidy(diameter)}) / (2π × {layer.k})"
 }
 
 // Sums of decimals can come out as 0.30000000000000004.

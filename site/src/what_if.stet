@@ -36,7 +36,7 @@ pub view WhatIf(edit assembly: Assembly, dealt: Assembly) {
       <span>"Inner surface "</span><b>"h = {@assembly.inner.h}"</b>
     </Dial>
     for at in 0..@assembly.layers.size {
-      <LayerDial number={at + 1} layer={edit @assembly.layers[at]}/>
+      <LayerDial number={at + 1} layer={edit @assembly.layers[at]} dealt={dealt.layers[at]}/>
     }
     <Dial
       class="part-outer"
@@ -63,7 +63,12 @@ fn outcome(assembly: Assembly) -> Text {
   "With these numbers, {parts.largest().resists} most."
 }
 
-view LayerDial(number: Int, edit layer: Layer) {
+// The card's own material keeps the k that it was dealt with.
+fn k_for(material: Material, dealt: Layer) -> Measure {
+  if material == dealt.material { dealt.k } else { material.typical_k }
+}
+
+view LayerDial(number: Int, edit layer: Layer, dealt: Layer) {
   <Dial
     class="part-layers"
     label="Thickness of layer {number}"
@@ -71,9 +76,13 @@ view LayerDial(number: Int, edit layer: Layer) {
     number={@layer.mm}
     on.turn={@layer.mm = value}
   >
-    <select aria-label="Material of layer {number}" value={edit @layer.material}>
+    <select
+      aria-label="Material of layer {number}"
+      value={@layer.material}
+      on.change={@layer = Layer { ..@layer, material: value, k: k_for(value, dealt) }}
+    >
       for material in Material.all {
-        <option value={material.name}>"{material.label}, k = {material.k}"</option>
+        <option value={material.name}>"{material.label}, k = {k_for(material, dealt)}"</option>
       }
     </select>
     <b>"{@layer.mm} mm"</b>
