@@ -36,6 +36,13 @@ pub fn Card.answer(self) -> Part {
 
 // The bounds rule out zero and infinity, where a tie would pass for a lead of any size.
 pub fn is_clear(parts: Resistances) -> Bool {
+  // Within the bounds, no more than the near ties are discarded.
+  claim if every part: Part { 1e-12 <= parts.at(part) <= 1e12 } {
+    result == any part: Part {
+      every other: Part { other == part or parts.at(part) >= 1.5 * parts.at(other) }
+    }
+  }
+
   largest = parts.largest()
   Part.all.all(other => {
     parts.at(other) >= 1e-12
