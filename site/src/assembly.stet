@@ -30,7 +30,7 @@ pub Layer is Json {
 }
 
 pub fn Layer.new(material: Material, mm: Measure) -> Layer {
-  Layer { material, mm, k: material.typical_k }
+  Layer { material, mm, k: materials.typical_k(material) }
 }
 
 // The layers run from the inside to the outside.

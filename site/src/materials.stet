@@ -3,33 +3,60 @@
 // How a solid is drawn in cross-section.
 pub type Texture = brick | stone | fluff | metal | copper | glass | plastic | fiber | gap
 
-// The thermal conductivities, in W/m·K, are textbook values. A layer takes its own copy when it's
-// dealt, so correcting one here changes only the cards that are dealt afterward.
-pub table Material | label: Str        | typical_k: F64 | texture: Texture {
-  trapped_air      | "Trapped air"     | 0.026          | :gap
-  foam             | "Foam"            | 0.03           | :fluff
-  mineral_wool     | "Mineral wool"    | 0.04           | :fluff
-  cardboard        | "Cardboard"       | 0.1            | :fiber
-  pine             | "Pine"            | 0.12           | :fiber
-  rubber           | "Rubber"          | 0.16           | :plastic
-  acrylic          | "Acrylic"         | 0.19           | :glass
-  silicone         | "Silicone"        | 0.2            | :plastic
-  vinyl            | "Vinyl"           | 0.2            | :plastic
-  nylon            | "Nylon"           | 0.25           | :plastic
-  ptfe             | "PTFE"            | 0.25           | :plastic
-  snow             | "Packed snow"     | 0.25           | :gap
-  paint            | "Epoxy paint"     | 0.3            | :plastic
-  plaster          | "Plaster"         | 0.5            | :stone
-  brick            | "Brick"           | 0.72           | :brick
-  firebrick        | "Firebrick"       | 1.0            | :brick
-  glass            | "Glass"           | 1.0            | :glass
-  limescale        | "Limescale"       | 1.2            | :stone
-  concrete         | "Concrete"        | 1.4            | :stone
-  granite          | "Granite"         | 2.8            | :stone
-  stainless        | "Stainless steel" | 15.0           | :metal
-  steel            | "Steel"           | 45.0           | :metal
-  cast_iron        | "Cast iron"       | 52.0           | :metal
-  copper           | "Copper"          | 400.0          | :copper
+pub table Material | label: Str        | texture: Texture {
+  trapped_air      | "Trapped air"     | :gap
+  foam             | "Foam"            | :fluff
+  mineral_wool     | "Mineral wool"    | :fluff
+  cardboard        | "Cardboard"       | :fiber
+  pine             | "Pine"            | :fiber
+  rubber           | "Rubber"          | :plastic
+  acrylic          | "Acrylic"         | :glass
+  silicone         | "Silicone"        | :plastic
+  vinyl            | "Vinyl"           | :plastic
+  nylon            | "Nylon"           | :plastic
+  ptfe             | "PTFE"            | :plastic
+  snow             | "Packed snow"     | :gap
+  paint            | "Epoxy paint"     | :plastic
+  plaster          | "Plaster"         | :stone
+  brick            | "Brick"           | :brick
+  firebrick        | "Firebrick"       | :brick
+  glass            | "Glass"           | :glass
+  limescale        | "Limescale"       | :stone
+  concrete         | "Concrete"        | :stone
+  granite          | "Granite"         | :stone
+  stainless        | "Stainless steel" | :metal
+  steel            | "Steel"           | :metal
+  cast_iron        | "Cast iron"       | :metal
+  copper           | "Copper"          | :copper
+}
+
+// Textbook conductivities, in W/m·K. A layer takes its own copy when it's dealt, so correcting one
+// changes only later cards. This isn't a column of Material, so that it's no part of a saved type.
+pub table typical_k(material: Material) -> F64 {
+  :trapped_air  => 0.026
+  :foam         => 0.03
+  :mineral_wool => 0.04
+  :cardboard    => 0.1
+  :pine         => 0.12
+  :rubber       => 0.16
+  :acrylic      => 0.19
+  :silicone     => 0.2
+  :vinyl        => 0.2
+  :nylon        => 0.25
+  :ptfe         => 0.25
+  :snow         => 0.25
+  :paint        => 0.3
+  :plaster      => 0.5
+  :brick        => 0.72
+  :firebrick    => 1.0
+  :glass        => 1.0
+  :limescale    => 1.2
+  :concrete     => 1.4
+  :granite      => 2.8
+  :stainless    => 15.0
+  :steel        => 45.0
+  :cast_iron    => 52.0
+  :copper       => 400.0
 }
 
 pub type Phase = gas | liquid | changing

@@ -65,7 +65,7 @@ fn outcome(assembly: Assembly) -> Text {
 
 // The card's own material keeps the k that it was dealt with.
 fn k_for(material: Material, dealt: Layer) -> Measure {
-  if material == dealt.material { dealt.k } else { material.typical_k }
+  if material == dealt.material { dealt.k } else { materials.typical_k(material) }
 }
 
 view LayerDial(number: Int, edit layer: Layer, dealt: Layer) {
