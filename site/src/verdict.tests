@@ -1,5 +1,6 @@
 import test_tabs { BrowserTab, css, open_tab }
 import ./assembly { Assembly, Part }
+import ./dealer
 import ./pupil { file_all }
 import ./samples { card_for, house_wall, tent, vault_door }
 import ./staged
@@ -80,4 +81,49 @@ test "rules that fit equally well are both named" {
   tab = mark_sort([(vault_door(), :layers), (house_wall(), :layers)])
   expect mentioned(tab) == [:thickest, :only_solids]
   expect tab.is_visible("2 rules fit your sort equally well")
+  tab.click("Progress")
+  expect tab.texts(css("tbody tr:has(.pips)"))
+    == ["1 1 “The thickest layer matters most” or “Only solids resist heat”"]
+}
+
+// The belief in full, and words that only its flaw and its advice have.
+table lesson_words(mistake: Mistake) -> (Str, Str, Str) {
+  :thickest    => ("The thickest layer matters most", "20 mm or more", "Divide each thickness")
+  :insulator   => ("A poor conductor always wins", "0.3 or less", "Divide each thickness")
+  :only_solids => ("Only solids resist heat", "the solid every time", "each side first")
+  :lowest_h    => ("The side with the lowest h always wins", "worse of the two", "the lower h")
+  :highest_h   => ("A bigger h resists more", "the larger h", "upside down")
+  :hot_side    => ("Heat is held up on the hot side", "meets first", "Cover up")
+  :flat_pipe   => ("A pipe is just a rolled-up wall", "a narrow pipe", "by the diameter")
+}
+
+test "each mistake gets its own name and lesson, and no other is named" {
+  set_time_limit(2m)
+  mistake = Mistake.all[each(0..Mistake.all.size)]
+  tab = staged.open_marked(dealer.deal(1, [mistake]).map(card => (card, mistake.pick(card))))
+  (belief, flaw, advice) = lesson_words(mistake)
+  expect tab.texts(css(".belief")) == ["“{belief}.”"] and mentioned(tab) == [mistake]
+  expect tab.has_text(css(".belief + p"), flaw) and tab.has_text(css(".advice"), advice)
+  expect tab.is_visible("It will have cards where this rule leads you astray.")
+}
+
+test "a lead of two cards is more than a hint, and the runner-up stays anonymous" {
+  tab = mark_sort([(vault_door(), :layers), (vault_door(), :layers), (tent(), :inner)])
+  expect mentioned(tab) == [:thickest] and tab.is_visible("You sorted as if")
+  expect tab.texts(css(".tally")).last() == "The best of 6 other mistaken rules 2 of 3"
+}
+
+// The dealer gives each suspect two cards to get wrong, so one of them is never enough.
+test "one slip is neither a misconception nor a perfect sort" {
+  cards = dealer.deal(1, Mistake.all)
+  trap =
+    cards.find_where(card => Mistake.thickest.pick(card) != card.answer()) else panic("no trap")
+  var sort = cards.map(card => (card, card.answer()))
+  sort[trap].1 = Mistake.thickest.pick(cards[trap])
+  tab = staged.open_marked(sort)
+  expect tab.texts(css(".lesson h2")) == ["No mistaken rule stands out."]
+  expect tab.is_visible("It will test the mistakes that are hardest to rule out.")
+  tab.click("Progress")
+  expect tab.texts(css("tbody tr:has(.pips)")) == ["1 8 No mistaken rule stood out"]
+  expect mentioned(tab) == []
 }
