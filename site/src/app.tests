@@ -48,6 +48,15 @@ test "the number keys file the top card, once for each press" {
   expect tab.count(css(".pile.part-inner .face")) == 4 and tab.is_visible("Mark my sort")
 }
 
+test "the sheet gives the formulas that cards are marked by" {
+  tab = open_tab("/")
+  tab.click("Formulas")
+  expect tab.texts(css(".formula b")) == pupil.piles + pupil.piles
+  expect tab.texts(css(".fraction"))
+    == ["1 over h", "L over k", "1 over h", "1 over h π d", "ln(D/d) over 2π k", "1 over h π D"]
+  expect tab.count(css(".part-layers .sigma")) == 2
+}
+
 test "no card is filed from behind the formulas" {
   tab = open_tab("/")
   tab.click("Formulas")

@@ -20,6 +20,21 @@ test "the buttons file the top card, and the newest lies on top" {
   expect cards.size == 9 and tab.is_visible("0 of 9 left to file")
 }
 
+// The other tests find these by their classes and hidden labels, which a student doesn't see.
+test "the words on a button and its key name the pile that the card goes to" {
+  tab = open_tab("/")
+  (name, title, key) = each(
+    ("inner", "Inner surface", 1),
+    ("layers", "Solid layers", 2),
+    ("outer", "Outer surface", 3),
+  )
+  top = titles_in(tab, ".deck")
+  tab.click(css(".file-buttons button", showing: title))
+  expect titles_in(tab, ".pile.part-{name}") == top
+  expect tab.texts(css(".pile.part-{name} h2")) == ["{title}"]
+  expect tab.texts(css(".file-buttons .part-{name} kbd")) == ["{key}"]
+}
+
 test "a card is dragged to a pile, on to another, and back to the deck" {
   tab = open_tab("/")
   top = titles_in(tab, ".deck")

@@ -21,8 +21,14 @@ test "there's a hand for any three suspects, and it's found long before the deal
   }
 }
 
-test "a hand has nine different scenes" (seed: Int, ranking: List<Mistake>) {
-  expect Set.of(deal(seed, ranking).map(card => card.title)).size == 9
+test "a hand has nine different scenes, of every kind, and two or more for each pile" (
+  seed: Int,
+  ranking: List<Mistake>,
+) {
+  cards = deal(seed, ranking)
+  expect Set.of(cards.map(card => card.title)).size == 9
+  expect Set.of(cards.map(card => card.kind)).size == 3
+  for part in Part.all { expect cards.count(card => card.answer() == part) >= 2 }
 }
 
 test "every scene gets dealt" {

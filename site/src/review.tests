@@ -1,5 +1,7 @@
 import test_tabs { BrowserTab, css, open_tab }
 import ./pupil { Printed, file_all, numbers_at, titles_in }
+import ./samples { card_for, house_wall, tent, vault_door }
+import ./staged
 
 with test_tabs
 
@@ -91,5 +93,33 @@ test "each card's figures and line show its true drops" {
     for part, fall in falls {
       expect (fall - 100.0 * drops[part] / drops.sum().abs()).abs() < 0.001
     }
+  }
+}
+
+test "each mark and each column of the evidence belongs to its own card" {
+  tab = staged.open_marked([
+    (card_for(tent(), title: "Tent"), :inner),
+    (card_for(house_wall(), title: "Wall"), :outer),
+    (card_for(vault_door(), title: "Door"), :outer),
+  ])
+  expect titles_in(tab, ".review") == ["Wall", "Tent", "Door"]
+  expect tab.texts(css(".card-number")) == ["1", "2", "3"]
+  expect tab.texts(css(".mark")) == [
+    "You chose the outer surface, but the solid layers resist 55 times as much.",
+    "You chose the inner surface, which is right.",
+    "You chose the outer surface, which is right.",
+  ]
+
+  // With its circle, a cross has three strokes, and a tick has two.
+  for at, strokes in [3, 2, 2] {
+    path =
+      tab.attribute(css(".review li:nth-child({at + 1}) .mark path"), "d") else panic("no icon")
+    expect path.bytes.count(command => command is 'M' | 'm') == strokes
+  }
+
+  expect tab.attribute(css(".wrong .drops svg"), "aria-label")
+    == "Temperatures from inside to outside: 20.0°, 19.0°, −6.0°, −8.5°, −9.0°"
+  for at, title in titles_in(tab, ".review") {
+    expect tab.attribute(css("[aria-label^=Your] .tile:nth-child({at + 1})"), "data-tip") == title
   }
 }
