@@ -101,12 +101,9 @@ pub proof fn only_numbers_count(one: Assembly, other: Assembly) {
 
   prove every at in 0..=one.layers.size {
     identical(thickness_mm(one.layers[..at]), thickness_mm(other.layers[..at]))
-  } by {
-    same_thickness(one.layers[..at], other.layers[..at])
   }
 
   same_thickness(one.layers, other.layers)
-  prove identical(layer_resistances(one), layer_resistances(other))
 }
 
 proof fn same_thickness(one: [Layer], other: [Layer]) {

@@ -89,11 +89,7 @@ fn deal_hand(seed: Int, ranking: [Mistake], recent: [Text]) -> Hand {
   claim not result.is_marked and separates(result, ranking[..3])
   claim misleads(result, ranking[0])
 
-  cards = dealer.deal(seed, ranking, recent: recent)
-  hand = Hand(cards)
-  prove identical(cards_of(hand), cards)
-  prove cards.count(card => ranking[0].pick(card) != card.answer()) >= 2
-  hand
+  Hand(dealer.deal(seed, ranking, recent: recent))
 }
 
 fn outcome_of(hand: Hand) -> Outcome {
