@@ -12,7 +12,7 @@ import ./study
 import ./textures { Patterns }
 import ./verdict { Verdict }
 
-// The saved session changes only by a move, unless the student has agreed to erase it.
+// Once a session is saved, it changes only by a move, unless the student agrees to erase it.
 claim never uses Storage.set except [study.make_move, study.start_over, study.keep_first_hand]
 claim before study.start_over() { dialog.confirm returned true }
 

@@ -48,6 +48,10 @@ pub fn Session.apply(edit self, move: Move, seen: Session) -> Bool {
     }
   }
 
+  claim if result and old @hand.is_marked {
+    if move is :deal_next(_) { not @hand.is_marked } else { identical(self, old self) }
+  }
+
   if self != seen { return false }
   match move {
     :file(index, pile, before) => @hand.file(index, pile, before: before)
