@@ -23,32 +23,55 @@ The page is written in Stet, whose pages are experimental. It has only been trie
 
 **Every dealt card has one clear answer** (card.stet).
 - Proved: on any card that can exist, the answer's calculated resistance is at least 1.5 times that
-  of each other part.
-- Only tested: that the resistances are calculated correctly, and that no more than the near ties
-  are discarded. The tests use sums done by hand, and a second calculation that reads its numbers
-  off the screen.
+  of each other part. A card with such a lead is never discarded, as long as its resistances are
+  between 10⁻¹² and 10¹².
+- Checked on every load: a saved card still has a clear answer.
+- Only tested: that the resistances are calculated correctly. The tests use sums done by hand, and a
+  second calculation, which reads its numbers off the screen and is also run on every set of numbers
+  that the catalog can draw.
 
-**Each card is marked once, from the numbers that the student saw** (hand.stet, session.stet).
-- Proved: filing and marking never change a card. Marking succeeds just when every card is filed and
-  the hand hasn't been marked. After that, no card can be moved. Dealing the next hand doesn't lose,
-  change or repeat a result.
-- Only tested: that the page prints the numbers that it marks from, and that reloads, a second tab
-  and the sliders leave the marks alone.
+**Each card is marked once** (hand.stet, session.stet, app.stet).
+- Proved: no move changes a hand's cards before it's marked. Marking succeeds just when every card
+  is filed and the hand hasn't been marked. After that, only dealing the next hand does anything, and
+  that doesn't lose, change or repeat a result. A move that was made on an out-of-date view of the
+  session does nothing.
+- Checked by the compiler: only session.stet can assign a session's hand, and the page saves only to
+  make a move, to keep its first hand or to start over.
+- Proved: the page starts over only after the student has confirmed it.
+- Only tested: those three places in study.stet, each of which could replace the whole session. So
+  it's only tested that reloads, a second tab and erased storage don't bring marked cards back.
+- If the browser can't save, marks last only until the tab is reloaded.
+
+**It's marked from the numbers that the student saw** (heat.stet).
+- Proved: a card's resistances depend only on its own diameter, thicknesses, h and k. So correcting
+  a k in materials.stet doesn't change the answer to a card that has been dealt.
+- Only tested: that the page prints those numbers in the deck, in a pile and on the marked card, that
+  the sliders leave them alone, and that a card from the first version, which saved no k, gets the
+  one that it showed.
+- The hand on the screen is marked afresh from its numbers at each load, so a change to the formulas
+  would reach it. Earlier hands' results are saved as they were.
 
 **A misconception is named only when it explains more placements than the correct rule**
-(diagnosis.stet).
+(diagnosis.stet, mistakes.stet).
 - Proved: every mistake in a diagnosis matches more of the placements than the correct rule does,
-  and a perfect sort is never diagnosed with one.
-- Only tested: where each mistaken rule files a card, and that the feedback names no other mistake.
+  and a perfect sort is never diagnosed with one. In a hand of nine, such a mistake is named just
+  when it also matches at least seven, and no other matches more.
+- Proved: the six mistakes other than the one about pipes blame the layers just when their lessons
+  say, including at exactly 20 mm and at a k of 0.3. The three about h and the hot side never pick
+  the opposite surface, and the one about pipes gets every flat card right.
+- Only tested: the rest of where each mistake files a card, the lessons' words, and that the feedback
+  and the list of hands name no other mistake.
 
-**The next hand separates the likeliest misunderstandings** (dealer.stet).
+**The next hand separates the likeliest misunderstandings** (dealer.stet, session.stet).
 - Checked on every deal: any two of the three likeliest mistakes and the correct rule disagree on at
-  least two cards. It's proved that the dealer returns no hand that fails this check.
-- Proved: the mistakes are ranked by how many placements of the sort they match.
-- Only tested: that the dealer finds such a hand, for all 35 sets of three mistakes, and that it's
-  given the latest ranking.
+  least two cards. It's proved that no hand that fails this check is dealt.
+- Proved: those three are the mistakes that match the most placements of the last sort, with the
+  earlier ranking breaking ties. A mistake that was named alone is always among them.
+- Only tested: that the dealer finds such a hand, for all 35 sets of three mistakes, that it has every
+  kind of card and at least two for each pile, and that it seldom repeats the last hand's scenes.
 
-The drawings, the working, dragging and the keys are only tested.
+The drawings, the labels, the working, dragging and the keys are only tested. Nothing checks the
+typical values of h and k against a reference.
 
 ## Choices that the brief left open
 
@@ -56,6 +79,7 @@ The drawings, the working, dragging and the keys are only tested.
   and to explain at least seven of the nine cards, so that guesses are seldom given a name. A lead
   of one card is called a hint. Rules that tie for the best fit are all named.
 - Each hand is diagnosed by itself. Earlier hands only break ties in choosing what to deal next.
+- Where a mistaken rule can't choose between two surfaces that resist equally, it picks the inner.
 - "Solid layers" means all of the layers together, including a window's thin gap of trapped air.
 - The flow is steady, and each h includes any radiation. The values of h and k are typical ones for
   teaching, and aren't for design.
@@ -69,7 +93,7 @@ It's all in site/src, with each file's tests and styles beside it.
 | The physics | materials, assembly, heat, card |
 | Dealing | round_numbers, scene, catalog, chooser, dealer |
 | Marking and diagnosis | hand, mistakes, diagnosis, session |
-| The page's state | study |
+| The page's state, and older saves | study, first_layout |
 | Sorting | board, pile, card_face, section, textures, keys |
 | Feedback | verdict, lessons, evidence, review, profile, drops, numbers, sums, working, what_if |
 | The frame | app, help, progress, titled_dialog |
