@@ -60,3 +60,11 @@ test "a scene seldom comes up in two hands running" {
 
   expect repeats <= 20
 }
+
+test "a student who treats pipes as walls doesn't get their first hand all right" {
+  for seed in 0..20 {
+    var session = Session(seed)
+    play(edit session, :flat_pipe)
+    expect session.outcomes()[0].right < 9
+  }
+}
