@@ -25,6 +25,11 @@ pub fn deal(seed: Int, ranking: [Mistake], recent: [Text] = []) -> List<Card> {
     }
   }
 
+  // Nobody can get every card right by following a mistaken rule, however unlikely it seemed.
+  claim every mistake: Mistake {
+    result.count(card => mistake.pick(card) != card.answer()) >= 1
+  }
+
   suspects = ranking[..min(suspect_count, ranking.size)]
   var rng = random.new(seed)
   for _ in 0..max_tries {

@@ -23,6 +23,8 @@ pub type Session {
 pub Session is Json { is_saved = true }
 
 pub fn Session.new(seed: Int) -> Session {
+  claim trips_every_mistake(result.hand)
+
   Session { hand: deal_hand(seed, Mistake.all, []), ranking: Mistake.all }
 }
 
@@ -81,6 +83,9 @@ fn Session.deal_next(edit self, seed: Int) {
     misleads(@hand, named)
   }
 
+  // A perfect sort is told that no rule of thumb caught it, so each must have had its chance.
+  claim if old @hand.is_marked { trips_every_mistake(@hand) }
+
   if not @hand.is_marked { return }
   recent = @hand.placements.map(placement => placement.card.title)
   @earlier = @outcomes()
@@ -91,7 +96,7 @@ fn Session.deal_next(edit self, seed: Int) {
 fn deal_hand(seed: Int, ranking: [Mistake], recent: [Text]) -> Hand {
   require ranking.size >= 3
   claim not result.is_marked and separates(result, ranking[..3])
-  claim misleads(result, ranking[0])
+  claim misleads(result, ranking[0]) and trips_every_mistake(result)
 
   Hand(dealer.deal(seed, ranking, recent: recent))
 }
@@ -122,6 +127,12 @@ spec fn cards_of(hand: Hand) -> [Card] { hand.placements.map(placement => placem
 
 spec fn misleads(hand: Hand, mistake: Mistake) -> Bool {
   cards_of(hand).count(card => mistake.pick(card) != card.answer()) >= 2
+}
+
+spec fn trips_every_mistake(hand: Hand) -> Bool {
+  every mistake: Mistake {
+    cards_of(hand).count(card => mistake.pick(card) != card.answer()) >= 1
+  }
 }
 
 // Any two of these mistakes and the correct rule disagree on at least two cards.
