@@ -34,10 +34,26 @@ pub fn deal(seed: Int, ranking: [Mistake], recent: [Text] = []) -> List<Card> {
   var rng = random.new(seed)
   for _ in 0..max_tries {
     cards = chooser.propose(edit rng, suspects, recent)
-    if cards.size == hand_size and separates(cards, suspects) and is_varied(cards) { return cards }
+    if will_do(cards, suspects) { return cards }
   }
 
   panic("no hand tells these mistakes apart")
+}
+
+fn will_do(cards: [Card], suspects: [Mistake]) -> Bool {
+  cards.size == hand_size
+    and separates(cards, suspects)
+    and trips_every_mistake(cards)
+    and is_varied(cards)
+}
+
+fn trips_every_mistake(cards: [Card]) -> Bool {
+  claim result == every mistake: Mistake {
+    cards.count(card => mistake.pick(card) != card.answer()) >= 1
+  }
+
+  prove every mistake: Mistake { Mistake.all.has(mistake) }
+  Mistake.all.all(mistake => cards.count(card => mistake.pick(card) != card.answer()) >= 1)
 }
 
 // It takes two cards to separate two rules, so that one slip can't pass for the other rule.

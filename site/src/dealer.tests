@@ -11,8 +11,7 @@ test "there's a hand for any three suspects, and it's found long before the deal
         suspects = [Mistake.all[first], Mistake.all[second], Mistake.all[third]]
         var found = 0
         for _ in 0..60 {
-          cards = chooser.propose(edit rng, suspects, [])
-          if cards.size == 9 and separates(cards, suspects) and is_varied(cards) { found += 1 }
+          if will_do(chooser.propose(edit rng, suspects, []), suspects) { found += 1 }
         }
 
         expect found >= 6
