@@ -125,3 +125,16 @@ test "marks that couldn't be saved stay for as long as the tab is open" {
   tab.show()
   expect tab.count(css(".mark")) == 9
 }
+
+test "results that can't be read aren't replaced without a word" {
+  tab = open_tab("/")
+  file_all(tab, _ => 1)
+  tab.click("Mark my sort")
+  text = tab.stored(:local, "session") else panic("nothing was saved")
+  newer = text.replace("flat_pipe", "a_new_mistake")
+  tab.store(:local, "session", newer)
+  tab.reload()
+  tab.press("1")
+  expect tab.stored(:local, "session") == newer
+  expect tab.is_visible("Your saved results can't be read")
+}
