@@ -138,3 +138,32 @@ test "results that can't be read aren't replaced without a word" {
   expect tab.stored(:local, "session") == newer
   expect tab.is_visible("Your saved results can't be read")
 }
+
+test "whatever is wrong with a save, it stays until the student agrees to erase it" {
+  set_time_limit(2m)
+  tab = open_tab("/")
+  tab.press("2")
+  text = tab.stored(:local, "session") else panic("nothing was saved")
+  damaged = each(
+    text.first_bytes(text.size / 2),
+    text.replace("flat_pipe", "a_new_mistake"),
+    text.replace(`"is_marked":false`, `"is_marked":true`),
+    "[]",
+  )
+
+  // The tab hears of it, misses it, or finds it on loading.
+  (is_heard, reloads) = each((true, false), (false, false), (false, true))
+  tab.store(:local, "session", damaged, is_heard: is_heard)
+  if reloads { tab.reload() }
+  for key in ["1", "2"] { tab.press(key) }
+  expect tab.stored(:local, "session") == damaged
+  expect tab.is_visible("Your saved results can't be read") and tab.count(css(".face")) == 0
+  tab.click("Start over")
+  tab.click("Cancel")
+  expect tab.stored(:local, "session") == damaged
+  tab.click("Start over")
+  tab.click("Erase")
+  first = read_top_card(tab)
+  tab.reload()
+  expect read_top_card(tab) == first and tab.is_visible("9 of 9 left to file")
+}
