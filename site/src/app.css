@@ -19,6 +19,8 @@ h1 img { width: 2rem }
 main { padding: 1.5rem var(--margin) 3rem; outline: none }
 .onward { display: flex; min-height: 2.75rem; margin: 2rem auto 0; padding-inline: 2rem; font-size: 1rem }
 
+.unreadable { display: grid; justify-items: start; gap: 1rem; max-width: 36rem; margin: 3rem auto }
+
 .question { display: grid; grid-template-columns: 1fr auto; gap: 0.3rem 2rem; margin-bottom: 1.4rem }
 .question h2 { grid-column: 1 / -1; font-size: clamp(1.4rem, 4vw, 2.2rem) }
 .question p { max-width: 42rem; color: var(--muted-foreground) }

@@ -8,6 +8,7 @@ import ./help { Help }
 import ./keys
 import ./progress { Progress }
 import ./review { Review }
+import ./start_over { StartOver }
 import ./study
 import ./textures { Patterns }
 import ./verdict { Verdict }
@@ -39,7 +40,9 @@ view Page() {
   >
     <Masthead/>
     <main id="main" tabindex="-1">
-      if study.hand.is_marked {
+      if study.is_unreadable {
+        <Unreadable/>
+      } else if study.hand.is_marked {
         <Feedback/>
       } else {
         <Question/><Board key={study.current.hand_number()}/>
@@ -61,12 +64,25 @@ view Masthead() {
     <button class="ghost" aria-label="Formulas" on.click={@shows_help = true}>
       <Icon name={icons.sigma}/><span class="wide-only">"Formulas"</span>
     </button>
-    <button class="ghost" aria-label="Progress" on.click={@shows_progress = true}>
-      <Icon name={icons.chart_column}/><span class="wide-only">"Progress"</span>
-    </button>
+    if not study.is_unreadable {
+      <button class="ghost" aria-label="Progress" on.click={@shows_progress = true}>
+        <Icon name={icons.chart_column}/><span class="wide-only">"Progress"</span>
+      </button>
+    }
   </header>
   if @shows_progress { <Progress on.close={@shows_progress = false}/> }
   if @shows_help { <Help on.close={@shows_help = false}/> }
+}
+
+view Unreadable() {
+  <div class="unreadable" role="alert">
+    <h2>"Your saved results can't be read"</h2>
+    <p>
+      "A newer version of this page may have saved them, so try reloading. "
+      "They'll be left as they are unless you start over."
+    </p>
+    <StartOver/>
+  </div>
 }
 
 view Feedback() {

@@ -1,10 +1,10 @@
 // How each marked hand went.
 import fields
 import extra/data_table
-import widgets/dialog
 import ./dealer { hand_size }
 import ./lessons
 import ./session { Outcome }
+import ./start_over { StartOver }
 import ./study
 import ./titled_dialog { TitledDialog }
 
@@ -29,16 +29,6 @@ fn finding(outcome: Outcome) -> Text {
 pub view Progress(on.close) {
   live outcomes = study.current.outcomes()
 
-  action start_over() {
-    skip if running
-
-    detail = "This erases your results and the hand that you're on."
-    if await dialog.confirm("Start over?", detail: detail, accept: "Erase", is_destructive: true) {
-      study.start_over()
-      await on.close()
-    }
-  }
-
   <TitledDialog title="Your progress" on.close={on.close()}>
     if @outcomes.is_empty() {
       <p class="muted">
@@ -48,7 +38,7 @@ pub view Progress(on.close) {
       <Hands rows={newest_first(@outcomes)}/>
       <footer>
         <p>"{@outcomes.sum(it => it.right)} of {@outcomes.size * hand_size} cards right in all"</p>
-        <button on.click={start_over()}>"Start over"</button>
+        <StartOver on.done={on.close()}/>
       </footer>
     }
   </TitledDialog>

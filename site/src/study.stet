@@ -7,6 +7,9 @@ import ./session { Move, Session }
 var first_session = Session(new_seed())
 live saved = storage.slot("session", @first_session)
 
+// While this is true, `current` is only a stand-in, which mustn't be shown or saved.
+pub live is_unreadable = @saved.is_unreadable
+
 pub live current = @saved.value
 pub live hand = @current.hand
 pub live deck = @hand.cards_in(none)
@@ -15,7 +18,7 @@ fn new_seed() -> Int { Random.below(1_000_000_000) }
 
 // Otherwise a reload would swap the card that the student is working on.
 task keep_first_hand {
-  if @saved.found is none { @saved.set(@first_session) }
+  if @saved.found is none and not @is_unreadable { @saved.set(@first_session) }
 }
 
 // The page falls back on its first session if what's saved is erased, so that mustn't hold cards
@@ -28,6 +31,8 @@ task retire_first_hand {
 
 fn make_move(move: Move) {
   seen = copy @current
+  @saved.read_again()
+  if @is_unreadable { return }
   is_up_to_date = @saved.change(latest => latest.apply(move, seen))
   if not is_up_to_date {
     toasts.show("This hand was changed in another tab. Here it is now.")

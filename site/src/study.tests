@@ -47,7 +47,7 @@ test "a saved card that has become a near tie isn't shown" {
   expect titles_in(tab, ".deck") == ["Saved pane"]
   tab.store(:local, "session", text.replace("25.25", "9"))
   tab.reload()
-  expect tab.is_visible("9 of 9 left to file")
+  expect tab.count(css(".face")) == 0 and tab.is_visible("Your saved results can't be read")
 }
 
 // At today's k for glass, which is 1, the inner surface would be the answer.
