@@ -1,5 +1,6 @@
 import test_tabs { BrowserTab, css }
-import ./samples { capillary, card_for, house_wall, tent }
+import ./hand { Hand }
+import ./samples { capillary, card_for, house_wall, tent, vault_door }
 import ./staged
 
 with test_tabs
@@ -64,4 +65,14 @@ test "widening a narrow pipe hands the lead to its outer surface" {
   tab.type("Inner diameter", "30")
   expect tab.texts(css("dialog tbody tr"))[0] == "Inner surface 1 / (80 × π × 0.1) 0.0398 6.9°"
   expect tab.is_visible("With these numbers, the outer surface resists most.")
+}
+
+test "a sleeping tab doesn't show one card's working under another's name" {
+  tab = staged.open_marked([(card_for(vault_door(), title: "Vault"), :layers)])
+  tab.click("See the working for Vault")
+  var later = Hand([card_for(tent(), title: "Tent")])
+  later.file(0, :inner)
+  expect later.mark()
+  tab.store(:local, "session", staged.saved_session(later))
+  expect not (tab.texts(css("dialog h2")) == ["Tent"] and tab.has_text(css("dialog"), "0.18 / 45"))
 }
