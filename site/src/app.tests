@@ -1,5 +1,9 @@
 import test_tabs { BoundingBox, css, open_tab, wait }
+import ./dealer
+import ./hand { Hand }
+import ./mistakes { Mistake }
 import ./pupil { file_all }
+import ./staged
 
 with test_tabs
 
@@ -110,4 +114,52 @@ test "random use breaks nothing, before or after marking" {
   }
 
   tab.run_random_steps(40)
+}
+
+type Activity = reading | trying_numbers | dragging | carrying_by_keys
+
+fn hand_for(seed: Int, is_marked: Bool) -> Hand {
+  var hand = Hand(dealer.deal(seed, Mistake.all))
+  if is_marked {
+    for index in 0..9 { hand.file(index, :layers) }
+    expect hand.mark()
+  }
+
+  hand
+}
+
+test "nothing that a student was doing to one hand carries over to a hand that replaces it" {
+  set_time_limit(3m)
+  activity = Activity.all[each(0..Activity.all.size)]
+  is_marked = activity is :reading | :trying_numbers
+  tab = staged.open_saved(staged.saved_session(hand_for(1, is_marked)))
+  wait(1s)
+  match activity {
+    :reading => tab.click(css("li:first-child .open"))
+    :trying_numbers => {
+      tab.click(css("li:last-child .open"))
+      tab.type("Inner h", "0")
+    }
+    :dragging => {
+      tab.point_at(css(".deck .face"), 140.0, 80.0)
+      tab.pointer_down()
+      tab.point_at(css(".pile.part-inner ul"), 100.0, 60.0)
+    }
+    :carrying_by_keys => {
+      tab.focus(css(".deck li > button"))
+      for key in ["space", "right"] { tab.press(key) }
+    }
+  }
+
+  wait(200ms)
+  later = staged.saved_session(hand_for(2, is_marked))
+  tab.store(:local, "session", later)
+  wait(200ms)
+  if activity == :dragging { tab.pointer_up() }
+  if activity == :carrying_by_keys { tab.press("space") }
+  wait(1s)
+  expect tab.stored(:local, "session") == later
+  shown = tab.texts(css("dialog, .face"))
+  tab.reload()
+  expect shown == tab.texts(css("dialog, .face"))
 }
