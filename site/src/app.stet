@@ -43,9 +43,9 @@ view Page() {
       if study.is_unreadable {
         <Unreadable/>
       } else if study.hand.is_marked {
-        <Feedback/>
+        <Feedback key={study.hand_key}/>
       } else {
-        <Question/><Board key={study.current.hand_number()}/>
+        <Question/><Board key={study.hand_key}/>
       }
     </main>
     <Patterns/>

@@ -1,4 +1,5 @@
 // The page's state, and the only ways to change it.
+import json
 import storage
 import widgets/toasts
 import ./assembly { Part }
@@ -13,6 +14,9 @@ pub live is_unreadable = @saved.is_unreadable
 pub live current = @saved.value
 pub live hand = @current.hand
 pub live deck = @hand.cards_in(none)
+
+// Two hands can have the same number, as after a fresh start, so a hand is known by its cards.
+pub live hand_key = json.encode(@hand.placements.map(placement => placement.card))
 
 fn new_seed() -> Int { Random.below(1_000_000_000) }
 

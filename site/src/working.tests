@@ -75,4 +75,6 @@ test "a sleeping tab doesn't show one card's working under another's name" {
   expect later.mark()
   tab.store(:local, "session", staged.saved_session(later))
   expect not (tab.texts(css("dialog h2")) == ["Tent"] and tab.has_text(css("dialog"), "0.18 / 45"))
+  tab.click("See the working for Tent")
+  expect tab.texts(css("dialog tbody tr"))[1] == "Nylon 0.0005 / 0.25 0.00200 0.3°"
 }
