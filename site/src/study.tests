@@ -167,3 +167,18 @@ test "whatever is wrong with a save, it stays until the student agrees to erase 
   tab.reload()
   expect read_top_card(tab) == first and tab.is_visible("9 of 9 left to file")
 }
+
+test "marked cards don't come back in a tab that slept through their marking" {
+  tab = open_tab("/")
+  first = read_top_card(tab)
+  var session = json.decode_saved<Session>(tab.stored(:local, "session") else panic("not saved"))
+  for index in 0..9 {
+    expect session.apply(:file(index, :layers, none), copy session)
+  }
+
+  expect session.apply(:mark, copy session) and session.apply(:deal_next(1), copy session)
+  tab.store(:local, "session", json.encode(session))
+  expect tab.is_visible("Hand 2")
+  tab.store(:local, "session", none)
+  expect tab.is_visible("9 of 9 left to file") and read_top_card(tab) != first
+}
