@@ -182,3 +182,19 @@ test "marked cards don't come back in a tab that slept through their marking" {
   tab.store(:local, "session", none)
   expect tab.is_visible("9 of 9 left to file") and read_top_card(tab) != first
 }
+
+// A tab can't know what it slept through, so any hand that has been saved may have been marked.
+test "no hand that has been saved is offered again after an erasing" {
+  set_time_limit(2m)
+  (moves, is_heard) = (each(0, 1), each(true, false))
+  tab = open_tab("/")
+  var offered: List<pupil.Printed> = [read_top_card(tab)]
+  for _ in 0..moves { tab.press("1") }
+  for _ in 0..2 {
+    tab.store(:local, "session", none, is_heard: is_heard)
+    if not is_heard { tab.press("1") }
+    expect tab.is_visible("9 of 9 left to file") and not offered.has(read_top_card(tab))
+    offered.push(read_top_card(tab))
+    tab.press("1")
+  }
+}
