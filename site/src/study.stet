@@ -26,9 +26,10 @@ task keep_first_hand {
 }
 
 // The page falls back on its first session if what's saved is erased, so that mustn't hold cards
-// that have been marked.
+// that have been saved. Another tab may have marked them while this one slept.
 task retire_first_hand {
-  run while @hand.is_marked
+  run while @saved.found is not none
+  restart on @hand_key
 
   @first_session = Session(new_seed())
 }
