@@ -127,3 +127,10 @@ test "one slip is neither a misconception nor a perfect sort" {
   expect tab.texts(css("tbody tr:has(.pips)")) == ["1 8 No mistaken rule stood out"]
   expect mentioned(tab) == []
 }
+
+test "a lead of one card is still only a hint when two rules share it, and on the record" {
+  tab = mark_sort([(vault_door(), :layers), (house_wall(), :layers)])
+  expect tab.has_text(css(".finding"), "your sort hints at")
+  tab.click("Progress")
+  expect tab.has_text(css("tbody"), "A hint of")
+}
