@@ -134,3 +134,20 @@ test "a lead of one card is still only a hint when two rules share it, and on th
   tab.click("Progress")
   expect tab.has_text(css("tbody"), "A hint of")
 }
+
+// Going by thickness gets each vault door wrong. Only a tent tells that from blaming every solid.
+test "a diagnosis is called a hint just when it leads by one card, wherever it's shown" {
+  set_time_limit(2m)
+  (lead, tents, deals_again) = (each(1, 2), each(0, 1), each(false, true))
+  tab = mark_sort(
+    List.filled(lead, (vault_door(), Part.layers))
+      + List.filled(tents, (tent(), Part.inner))
+      + List.filled(9 - lead - tents, (house_wall(), Part.layers))
+  )
+  expect mentioned(tab).size == 2 - tents
+  expect tab.has_text(css(".finding"), "hint") == (lead == 1)
+  if deals_again { tab.click("Deal the next hand") }
+  tab.reload()
+  tab.click("Progress")
+  expect tab.has_text(css("tbody"), "hint") == (lead == 1)
+}
