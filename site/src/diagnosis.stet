@@ -41,6 +41,12 @@ pub fn diagnose(placements: [Placement]) -> List<Mistake> {
   Mistake.all.filter(mistake => is_named(mistake, placements))
 }
 
+// Whether what's named leads the correct rule by a single card, which one slip could account for.
+pub fn is_hint(placements: [Placement]) -> Bool {
+  right = count_right(placements)
+  diagnose(placements).any(mistake => count_explained(mistake, placements) == right + 1)
+}
+
 // One of seven rules usually beats the correct one on pure guesses, so that alone isn't enough. The
 // rule also has to be the best fit, and to explain at least three quarters of the sort.
 fn is_named(mistake: Mistake, placements: [Placement]) -> Bool {

@@ -23,7 +23,8 @@ fn newest_first(outcomes: [Outcome]) -> List<Row> {
 fn finding(outcome: Outcome) -> Text {
   if outcome.right == hand_size { return "Sorted by resistance" }
   if outcome.named.is_empty() { return "No mistaken rule stood out" }
-  outcome.named.map(mistake => "“{lessons.belief(mistake)}”").join(" or ")
+  beliefs = outcome.named.map(mistake => "“{lessons.belief(mistake)}”").join(" or ")
+  if outcome.is_hint { "A hint of {beliefs}" } else { beliefs }
 }
 
 pub view Progress(on.close) {

@@ -7,7 +7,7 @@ import ./diagnosis
 import ./hand { Hand }
 import ./mistakes { Mistake }
 
-pub data Outcome { right: Size, named: List<Mistake> }
+pub data Outcome { right: Size, named: List<Mistake>, is_hint: Bool = false }
 
 // All that a student can do to a session.
 pub type Move = file(index: Int, pile: Part?, before: Int?) | mark | deal_next(seed: Int)
@@ -110,6 +110,7 @@ fn outcome_of(hand: Hand) -> Outcome {
   Outcome {
     right: diagnosis.count_right(hand.placements),
     named: diagnosis.diagnose(hand.placements),
+    is_hint: diagnosis.is_hint(hand.placements),
   }
 }
 

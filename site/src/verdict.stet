@@ -11,6 +11,7 @@ import ./study
 pub view Verdict(placements: [Placement]) {
   named = diagnosis.diagnose(placements)
   right = diagnosis.count_right(placements)
+  is_hint = diagnosis.is_hint(placements)
 
   <section class="verdict" aria-label="Diagnosis">
     <div class="finding">
@@ -18,14 +19,19 @@ pub view Verdict(placements: [Placement]) {
       match named {
         [] => <NoMistake is_perfect={right == placements.size}/>
         [mistake] => {
-          is_close = diagnosis.count_explained(mistake, placements) == right + 1
           <p class="eyebrow">
-            if is_close { "By a single card, your sort hints at" } else { "You sorted as if" }
+            if is_hint { "By a single card, your sort hints at" } else { "You sorted as if" }
           </p>
           <Lesson mistake={mistake}/>
         }
         else => {
-          <p class="eyebrow">"{named.size} rules fit your sort equally well"</p>
+          <p class="eyebrow">
+            if is_hint {
+              "By a single card, your sort hints at {named.size} rules that fit equally well"
+            } else {
+              "{named.size} rules fit your sort equally well"
+            }
+          </p>
           for mistake in named { <Lesson mistake={mistake} class="tied"/> }
         }
       }

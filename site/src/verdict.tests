@@ -78,7 +78,7 @@ test "a rule that only ties with the correct one isn't named" {
 }
 
 test "rules that fit equally well are both named" {
-  tab = mark_sort([(vault_door(), :layers), (house_wall(), :layers)])
+  tab = mark_sort([(vault_door(), :layers), (vault_door(), :layers), (house_wall(), :layers)])
   expect mentioned(tab) == [:thickest, :only_solids]
   expect tab.is_visible("2 rules fit your sort equally well")
   tab.click("Progress")
