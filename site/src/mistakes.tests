@@ -44,3 +44,10 @@ test "paint's k of 0.3 makes it a poor conductor, as the lesson says, and plaste
   expect pick_for(:insulator, [plaster, paint]) == :layers
   expect pick_for(:insulator, [plaster]) == :inner
 }
+
+test "the lesson about the lowest h says nothing that a bare steel capillary disproves" {
+  card = card_for(capillary())
+  expect Mistake.lowest_h.pick(card) == :outer and card.answer() == :inner
+  expect not lessons.flaw(:lowest_h).contains("finds the worse of the two surfaces")
+  expect not lessons.flaw(:lowest_h).contains("works for bare metal")
+}
