@@ -88,10 +88,10 @@ test "rules that fit equally well are both named" {
 
 // The belief in full, and words that only its flaw and its advice have.
 table lesson_words(mistake: Mistake) -> (Str, Str, Str) {
-  :thickest    => ("The thickest layer matters most", "20 mm or more", "Divide each thickness")
-  :insulator   => ("A poor conductor always wins", "0.3 or less", "Divide each thickness")
+  :thickest    => ("The thickest layer matters most", "20 mm or more", "divide each thickness")
+  :insulator   => ("A poor conductor always wins", "0.3 or less", "divide each thickness")
   :only_solids => ("Only solids resist heat", "the solid every time", "each side first")
-  :lowest_h    => ("The side with the lowest h always wins", "worse of the two", "the lower h")
+  :lowest_h    => ("The side with the lowest h always wins", "never weighs it", "the lower h")
   :highest_h   => ("A bigger h resists more", "the larger h", "upside down")
   :hot_side    => ("Heat is held up on the hot side", "meets first", "Cover up")
   :flat_pipe   => ("A pipe is just a rolled-up wall", "a narrow pipe", "by the diameter")
