@@ -32,6 +32,11 @@ pub fn Session.hand_number(self) -> Int { @earlier.size + 1 }
 
 // There's one for each hand that has been marked.
 pub fn Session.outcomes(self) -> List<Outcome> {
+  // The claims that no result is lost are stated by this function, so it mustn't lose one itself.
+  claim result.size == @earlier.size + (if @hand.is_marked { 1 } else { 0 })
+  claim every at in 0..@earlier.size { result[at] == @earlier[at] }
+  claim if @hand.is_marked { result[@earlier.size] == outcome_of(@hand) }
+
   var outcomes = @earlier
   if @hand.is_marked { outcomes.push(outcome_of(@hand)) }
   outcomes
@@ -103,6 +108,7 @@ fn deal_hand(seed: Int, ranking: [Mistake], recent: [Text]) -> Hand {
 
 fn outcome_of(hand: Hand) -> Outcome {
   claim result.right == diagnosis.count_right(hand.placements)
+  claim result.named == diagnosis.diagnose(hand.placements)
   claim every mistake in result.named {
     diagnosis.count_explained(mistake, hand.placements) > result.right
   }
