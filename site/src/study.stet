@@ -9,7 +9,8 @@ var first_session = Session(new_seed())
 live saved = storage.slot("session", @first_session)
 
 // While this is true, `current` is only a stand-in, which mustn't be shown or saved.
-pub live is_unreadable = @saved.is_unreadable
+// A fresh start that couldn't be saved leaves the old text there, but can still be played.
+pub live is_unreadable = @saved.is_unreadable and not @saved.has_failed
 
 pub live current = @saved.value
 pub live hand = @current.hand

@@ -198,3 +198,25 @@ test "no hand that has been saved is offered again after an erasing" {
     tab.press("1")
   }
 }
+
+test "a student can start over from an unreadable save even if nothing can be saved" {
+  tab = staged.open_saved("[]")
+  tab.set_storage_full(true)
+  tab.click("Start over")
+  tab.click("Erase")
+  tab.press("1")
+  expect tab.is_visible("8 of 9 left to file")
+}
+
+test "a tab that failed to save doesn't later replace another tab's results" {
+  (one, other) = (open_tab("/"), open_tab("/"))
+  one.set_storage_full(true)
+  one.press("1")
+  one.set_storage_full(false)
+  for _ in 0..9 { other.press("2") }
+  other.click("Mark my sort")
+  if each(false, true) { other.store(:local, "session", "[]") }
+  theirs = other.stored(:local, "session")
+  one.press("1")
+  expect one.stored(:local, "session") == theirs
+}
