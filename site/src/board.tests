@@ -102,3 +102,14 @@ test "a card that's dropped above another stays above it" {
   wait(1s)
   expect titles_in(tab, ".pile.part-outer") == second + first
 }
+
+test "a number key doesn't strand a card that's being carried by the keys" {
+  tab = open_tab("/")
+  tab.focus(css(".deck li > button"))
+  for key in ["space", "3", "space"] {
+    tab.press(key)
+    wait(1s)
+  }
+
+  expect tab.count(css(".holding")) == 0
+}
