@@ -1,8 +1,10 @@
 // The deck and the three piles, while a hand is being sorted.
 import icons { Icon }
 import extra/sortable
+import widgets/shortcuts
 import ./assembly { Part }
 import ./card_face { CardFace, Givens }
+import ./keys
 import ./pile { Pile }
 import ./section { Section }
 import ./study
@@ -23,7 +25,16 @@ pub view Board() {
   live board =
     sortable.board(@lists, index => index, index => @titles[index], on.move: drop_card(value))
 
-  <div class="board" class.holding={@board.holding is not none}>
+  // A key that filed a lifted card would leave the board still carrying it.
+  fn is_held_back(key: KeyEvent) -> Bool {
+    @board.holding is not none and keys.commands.any(it => it.keys == shortcuts.keys_of(key))
+  }
+
+  <div
+    class="board"
+    class.holding={@board.holding is not none}
+    on.keydown={if is_held_back(event) { event.stop_propagation() }}
+  >
     <section class="deck" class.stacked={study.deck.size > 1} class.spent={study.deck.is_empty()}>
       <header>
         <h2>"Hand {study.current.hand_number()}"</h2>

@@ -111,5 +111,7 @@ test "a number key doesn't strand a card that's being carried by the keys" {
     wait(1s)
   }
 
-  expect tab.count(css(".holding")) == 0
+  expect tab.count(css(".holding")) == 0 and tab.is_visible("9 of 9 left to file")
+  tab.press("3")
+  expect tab.count(css(".pile.part-outer .face")) == 1
 }
