@@ -19,6 +19,18 @@ The page is written in Stet, whose pages are experimental. It has only been trie
     stet prove          # proves the claims
     stet release        # writes the site to site/dist
 
+## Questions for the owner
+
+- **Should a hand be marked when the mark can't be saved?** Today it is, with a notice. A reload then
+  brings back the last hand that was saved, which can be marked again. Refusing would stop the page
+  from working where storage is full or blocked. A browser crash can also lose a minute of saves.
+- **Are the values of h right for the hottest cards?** The page says that each h includes radiation,
+  but still air gets 5 to 10 everywhere. Radiation alone would add about 25 outside the furnace door,
+  which could change its answer. No teacher has checked the typical values of h and k.
+- **Should one slip be enough for a hint?** Today it is, if that's the only card that some mistaken
+  rule gets wrong, which is true of about one slip in fifty. Asking for a lead of two cards would
+  often leave the mistake about pipes unnamed until the second hand.
+
 ## The rules that it keeps
 
 **Every dealt card has one clear answer** (card.stet).
@@ -39,8 +51,8 @@ The page is written in Stet, whose pages are experimental. It has only been trie
   make a move, to keep its first hand or to start over.
 - Proved: the page starts over only after the student has confirmed it.
 - Only tested: those three places in study.stet, each of which could replace the whole session. So
-  it's only tested that reloads, a second tab and erased storage don't bring marked cards back.
-- If the browser can't save, marks last only until the tab is reloaded.
+  it's only tested that reloads, a second tab and erased storage don't bring marked cards back, and
+  that a save which can't be read is left alone until the student agrees to erase it.
 
 **It's marked from the numbers that the student saw** (heat.stet).
 - Proved: a card's resistances depend only on its own diameter, thicknesses, h and k. So correcting
@@ -48,8 +60,10 @@ The page is written in Stet, whose pages are experimental. It has only been trie
 - Only tested: that the page prints those numbers in the deck, in a pile and on the marked card, that
   the sliders leave them alone, and that a card from the first version, which saved no k, gets the
   one that it showed.
+- Only tested: that an open working or a lifted card never carries over to another hand.
 - The hand on the screen is marked afresh from its numbers at each load, so a change to the formulas
-  would reach it. Earlier hands' results are saved as they were.
+  would reach it. `stet check` refuses such a change if a saved card might lose its clear answer, but
+  not just because the answer would be different. Earlier hands' results are saved as they were.
 
 **A misconception is named only when it explains more placements than the correct rule**
 (diagnosis.stet, mistakes.stet).
@@ -59,12 +73,13 @@ The page is written in Stet, whose pages are experimental. It has only been trie
 - Proved: the six mistakes other than the one about pipes blame the layers just when their lessons
   say, including at exactly 20 mm and at a k of 0.3. The three about h and the hot side never pick
   the opposite surface, and the one about pipes gets every flat card right.
-- Only tested: the rest of where each mistake files a card, the lessons' words, and that the feedback
-  and the list of hands name no other mistake.
+- Only tested: the rest of where each mistake files a card, the lessons' words, which diagnoses are
+  called hints, and that the feedback and the list of hands name no other mistake.
 
 **The next hand separates the likeliest misunderstandings** (dealer.stet, session.stet).
 - Checked on every deal: any two of the three likeliest mistakes and the correct rule disagree on at
-  least two cards. It's proved that no hand that fails this check is dealt.
+  least two cards, and each of the seven mistakes gets at least one card wrong. So following a
+  mistaken rule never gives a perfect score. It's proved that no hand that fails this check is dealt.
 - Proved: those three are the mistakes that match the most placements of the last sort, with the
   earlier ranking breaking ties. A mistake that was named alone is always among them.
 - Only tested: that the dealer finds such a hand, for all 35 sets of three mistakes, that it has every
@@ -77,7 +92,10 @@ typical values of h and k against a reference.
 
 - Beating the correct rule isn't enough for a mistake to be named. It also has to be the best fit,
   and to explain at least seven of the nine cards, so that guesses are seldom given a name. A lead
-  of one card is called a hint. Rules that tie for the best fit are all named.
+  of one card is called a hint, except on the record of hands from before hints were saved. Rules
+  that tie for the best fit are all named.
+- If the saved session can't be read, as after a rollback, the page says so and shows no hand until
+  the student starts over.
 - Each hand is diagnosed by itself. Earlier hands only break ties in choosing what to deal next.
 - Where a mistaken rule can't choose between two surfaces that resist equally, it picks the inner.
 - "Solid layers" means all of the layers together, including a window's thin gap of trapped air.
@@ -96,7 +114,7 @@ It's all in site/src, with each file's tests and styles beside it.
 | The page's state, and older saves | study, first_layout |
 | Sorting | board, pile, card_face, section, textures, keys |
 | Feedback | verdict, lessons, evidence, review, profile, drops, numbers, sums, working, what_if |
-| The frame | app, help, progress, titled_dialog |
+| The frame | app, help, progress, start_over, titled_dialog |
 
 It uses Stet's look, sortable board, data table, dialogs, toasts, tooltips, shortcuts and icons. The
 lines on a card and the tiles beside the diagnosis aren't data tables, since they're parts of a
