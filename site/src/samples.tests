@@ -56,3 +56,13 @@ pub fn capillary() -> Assembly {
   layers: List<Layer> = [Layer(:stainless, 3.0)]
   Assembly { ..pane(80.0, 1.0, 40.0), shape: :pipe(1.0), layers }
 }
+
+// Its resistances are 0.02, 0.0008 and 0.2.
+pub fn furnace_door() -> Assembly {
+  Assembly {
+    shape: :flat,
+    inner: Fluid { medium: :flue_gas, celsius: 500, h: 50.0 },
+    layers: [Layer(:cast_iron, 40.0)],
+    outer: Fluid { medium: :still_air, celsius: 25, h: 5.0 },
+  }
+}

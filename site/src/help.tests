@@ -1,0 +1,21 @@
+import test_tabs { css }
+import ./samples { card_for, furnace_door }
+import ./staged
+
+with test_tabs
+
+// At 455 °C, radiation alone would give the door's outer face an h of about 29.
+test "a furnace door is marked by its printed h, and the sheet says that radiation is left out" {
+  tab = staged.open_marked([(card_for(furnace_door()), :outer)])
+  expect tab.texts(css(".mark")) == ["You chose the outer surface, which is right."]
+  expect tab.texts(css(".largest span")) == ["outer 91%"]
+  expect tab.texts(css(".at-face")) == ["457.0°", "455.3°"]
+  tab.click("Formulas")
+  for words in [
+    "Radiation is left out",
+    "take each h as it's printed",
+    "A real surface that's very hot radiates too, and so resists less than it does on its card.",
+  ] {
+    expect tab.has_text(css(".help"), words)
+  }
+}
