@@ -1,4 +1,6 @@
 import test_tabs { css }
+import ./dealer
+import ./mistakes { Mistake }
 import ./samples { card_for, furnace_door }
 import ./staged
 
@@ -18,4 +20,25 @@ test "a furnace door is marked by its printed h, and the sheet says that radiati
   ] {
     expect tab.has_text(css(".help"), words)
   }
+}
+
+// No card's h depends on its temperatures, so none can allow for radiation.
+test "every screen that speaks of radiation says that it's left out, whatever the diagnosis" {
+  set_time_limit(2m)
+  mistake = Mistake.all[each(0..Mistake.all.size)]
+  cards = dealer.deal(Int(mistake), [mistake])
+  var screens: List<Text> = [staged.open_deck(cards).screen()]
+  tab = staged.open_marked(cards.map(card => (card, mistake.pick(card))))
+  screens.push(tab.screen())
+  for button in ["See the working for {cards[0].title}", "Progress", "Formulas"] {
+    tab.click(button)
+    screens.push(tab.screen())
+    tab.click("Close")
+  }
+
+  sentences = screens.join("\n").replace(". ", ".\n")
+  expect sentences.lines().filter(sentence => sentence.lower_ascii().contains("radia")) == [
+    "Radiation is left out, so take each h as it's printed.",
+    "A real surface that's very hot radiates too, and so resists less than it does on its card.",
+  ]
 }
