@@ -24,9 +24,6 @@ The page is written in Stet, whose pages are experimental. It has only been trie
 - **Should a hand be marked when the mark can't be saved?** Today it is, with a notice. A reload then
   brings back the last hand that was saved, which can be marked again. Refusing would stop the page
   from working where storage is full or blocked. A browser crash can also lose a minute of saves.
-- **Are the values of h right for the hottest cards?** The page says that each h includes radiation,
-  but still air gets 5 to 10 everywhere. Radiation alone would add about 25 outside the furnace door,
-  which could change its answer. No teacher has checked the typical values of h and k.
 - **Should one slip be enough for a hint?** Today it is, if that's the only card that some mistaken
   rule gets wrong, which is true of about one slip in fifty. Asking for a lead of two cards would
   often leave the mistake about pipes unnamed until the second hand.
@@ -99,8 +96,14 @@ typical values of h and k against a reference.
 - Each hand is diagnosed by itself. Earlier hands only break ties in choosing what to deal next.
 - Where a mistaken rule can't choose between two surfaces that resist equally, it picks the inner.
 - "Solid layers" means all of the layers together, including a window's thin gap of trapped air.
-- The flow is steady, and each h includes any radiation. The values of h and k are typical ones for
-  teaching, and aren't for design.
+
+## Limits
+
+- Radiation is left out, and each h is to be taken as printed. A real surface that's very hot
+  radiates too, and so resists less than it does on its card. On a furnace door's face at 455 °C,
+  radiation alone gives an h of about 29, where the card may say 5. Formulas tells the student that
+  it's left out.
+- The flow is steady. The values of h and k are typical ones for teaching, and aren't for design.
 
 ## The code
 

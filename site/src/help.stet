@@ -26,8 +26,11 @@ pub view Help(on.close) {
       <p>
         "L is a layer's thickness. d and D are the inner and outer diameters of the pipe, or of one layer. Put them all in meters."
       </p>
+      <p>
+        "Radiation is left out, so take each h as it's printed. A real surface that's very hot radiates too, and so resists less than it does on its card."
+      </p>
       <p class="muted">
-        "The flow is steady, each h includes any radiation, and a thin gap of trapped air counts as a layer that only conducts. On every card, one part resists at least {card.clear_margin} times as much as each of the others."
+        "The flow is steady, and a thin gap of trapped air counts as a layer that only conducts. On every card, one part resists at least {card.clear_margin} times as much as each of the others."
       </p>
       <h3>"Keys"</h3>
       <shortcuts.Sheet commands={keys.commands}/>
