@@ -19,15 +19,6 @@ The page is written in Stet, whose pages are experimental. It has only been trie
     stet prove          # proves the claims
     stet release        # writes the site to site/dist
 
-## Questions for the owner
-
-- **Should a hand be marked when the mark can't be saved?** Today it is, with a notice. A reload then
-  brings back the last hand that was saved, which can be marked again. Refusing would stop the page
-  from working where storage is full or blocked. A browser crash can also lose a minute of saves.
-- **Should one slip be enough for a hint?** Today it is, if that's the only card that some mistaken
-  rule gets wrong, which is true of about one slip in fifty. Asking for a lead of two cards would
-  often leave the mistake about pipes unnamed until the second hand.
-
 ## The rules that it keeps
 
 **Every dealt card has one clear answer** (card.stet).
@@ -58,9 +49,6 @@ The page is written in Stet, whose pages are experimental. It has only been trie
   the sliders leave them alone, and that a card from the first version, which saved no k, gets the
   one that it showed.
 - Only tested: that an open working or a lifted card never carries over to another hand.
-- The hand on the screen is marked afresh from its numbers at each load, so a change to the formulas
-  would reach it. `stet check` refuses such a change if a saved card might lose its clear answer, but
-  not just because the answer would be different. Earlier hands' results are saved as they were.
 
 **A misconception is named only when it explains more placements than the correct rule**
 (diagnosis.stet, mistakes.stet).
@@ -91,6 +79,16 @@ typical values of h and k against a reference.
   and to explain at least seven of the nine cards, so that guesses are seldom given a name. A lead
   of one card is called a hint, except on the record of hands from before hints were saved. Rules
   that tie for the best fit are all named.
+- One slip is enough for a hint, if that's the only card that some mistaken rule gets wrong, which is
+  true of about one slip in fifty. Asking for a lead of two cards would often leave the mistake about
+  pipes unnamed until the second hand.
+- A hand is marked even if that can't be saved, with a notice, so that the page works where storage
+  is full or blocked. A reload then brings back the last hand that was saved, which can be marked
+  again. A browser crash can also lose a minute of saves.
+- No answer is saved. The hand on the screen is marked afresh from its numbers at each load, so a
+  change to the formulas would reach it. `stet check` refuses such a change if a saved card might
+  lose its clear answer, but not just because the answer would be different. Earlier hands' results
+  are saved as they were.
 - If the saved session can't be read, as after a rollback, the page says so and shows no hand until
   the student starts over.
 - Each hand is diagnosed by itself. Earlier hands only break ties in choosing what to deal next.
