@@ -93,6 +93,8 @@ typical values of h and k against a reference.
   the student starts over.
 - Each hand is diagnosed by itself. Earlier hands only break ties in choosing what to deal next.
 - Where a mistaken rule can't choose between two surfaces that resist equally, it picks the inner.
+- A wrong card's mark says how many times as much the answer resists. From 100 up that's rounded to
+  two significant figures, as in 76,000, and a half goes up.
 - "Solid layers" means all of the layers together, including a window's thin gap of trapped air.
 
 ## Limits

@@ -51,6 +51,6 @@ fn comment(placement: Placement) -> Text {
   chosen = placement.pile else panic("a marked card has no pile")
   if placement.is_right() { return "You chose {chosen.phrase}, which is right." }
   (answer, parts) = (placement.card.answer(), heat.resistances(placement.card.assembly))
-  times = numbers.significant(parts.at(answer) / parts.at(chosen), 2)
+  times = numbers.resistance_ratio(parts.at(answer) / parts.at(chosen))
   "You chose {chosen.phrase}, but {answer.resists} {times} times as much."
 }

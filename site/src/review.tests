@@ -1,6 +1,6 @@
 import test_tabs { BrowserTab, css, open_tab }
 import ./pupil { Printed, file_all, numbers_at, titles_in }
-import ./samples { card_for, house_wall, tent, vault_door }
+import ./samples { card_for, glass_capillary, hot_water_pipe, house_wall, pane, tent, vault_door }
 import ./staged
 
 with test_tabs
@@ -15,6 +15,21 @@ fn fall_of(tab: BrowserTab, selector: Str) -> F64 {
 fn lines_on(tab: BrowserTab, card: Printed, temperatures: Str) -> List<Text> {
   at = card.selector()
   tab.texts(css("{at} {temperatures}")) + tab.texts(css("{at} .givens p"))
+}
+
+// Drops one digit at a time until two are left.
+fn by_hand(ratio: F64) -> Text {
+  if ratio < 100.0 {
+    return ratio.to_fixed(if ratio < 10.0 { 1 } else { 0 })
+  }
+
+  var figures = ratio, zeros = ""
+  while figures >= 100.0 {
+    figures /= 10.0
+    zeros.add("0")
+  }
+
+  ("{figures.to_fixed(0)}{zeros}".to_int() else panic("that isn't a number")).with_commas()
 }
 
 test "sums from the numbers on the screen get every card right" {
@@ -60,10 +75,32 @@ test "the wrong cards come first, and each says how far out it was" {
   expect titles_in(tab, ".review")[..wrong.size] == titles_in(tab, ".wrong")
   for card in wrong {
     side = if card.right_pile() == 0 { "inner" } else { "outer" }
-    ratio = card.resistances()[card.right_pile()] / card.resistances()[1]
-    times = ratio.to_fixed(if ratio < 10.0 { 1 } else { 0 })
+    times = by_hand(card.resistances()[card.right_pile()] / card.resistances()[1])
     expect tab.texts(css("{card.selector()} .mark"))
       == ["You chose the solid layers, but the {side} surface resists {times} times as much."]
+  }
+}
+
+// The pane's inner surface resists exactly 125 times as much as its outer.
+test "a mark's ratio has two figures, however large it is" {
+  tab = staged.open_marked([
+    (card_for(hot_water_pipe()), :layers),
+    (card_for(hot_water_pipe()), :inner),
+    (card_for(glass_capillary()), :layers),
+    (card_for(pane(12.0, 1.0, 1500.0)), :outer),
+  ])
+  expect tab.texts(css(".mark")) == [
+    "You chose the solid layers, but the outer surface resists 76,000 times as much.",
+    "You chose the inner surface, but the outer surface resists 550 times as much.",
+    "You chose the solid layers, but the inner surface resists 5.8 times as much.",
+    "You chose the outer surface, but the inner surface resists 130 times as much.",
+  ]
+}
+
+test "a ratio of any size prints as it would be rounded by hand" {
+  for thousandths in 200..18000 by 7 {
+    ratio = 10.0.pow(F64(thousandths) / 1000.0)
+    expect numbers.resistance_ratio(ratio) == by_hand(ratio)
   }
 }
 

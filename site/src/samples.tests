@@ -66,3 +66,13 @@ pub fn furnace_door() -> Assembly {
     outer: Fluid { medium: :still_air, celsius: 25, h: 5.0 },
   }
 }
+
+// Its outer h is the lower, but its resistances are 1.99, 0.34 and 0.78.
+pub fn glass_capillary() -> Assembly {
+  Assembly { ..pane(200.0, 3.0, 60.0), shape: :pipe(0.8) }
+}
+
+// Its resistances are 0.00531, 0.0000379 and 2.89.
+pub fn hot_water_pipe() -> Assembly {
+  Assembly { ..pane(3000.0, 1.0, 5.0), shape: :pipe(20.0), layers: [Layer(:copper, 1.0)] }
+}
