@@ -6,7 +6,8 @@ resists heat most, and the page works out which rule you were really using.
 1. Drag each card to the **inner surface**, the **solid layers** or the **outer surface**. The
    buttons under the deck do the same, and so do the keys 1, 2 and 3.
 2. Press **Mark my sort**. The page compares the whole sort with the correct rule and with seven
-   mistaken ones, and draws where the temperature drops on every card.
+   mistaken ones, and draws where the temperature drops on every card. A marked pipe also shows its
+   rings, its outer diameter, and how many times the inner area its outer area is.
 3. Open **See the working** for a card's sums, and for sliders that change a copy of its numbers.
 4. Deal the next hand, which is chosen to tell your three likeliest mistakes apart.
 
@@ -95,6 +96,8 @@ typical values of h and k against a reference.
 - Where a mistaken rule can't choose between two surfaces that resist equally, it picks the inner.
 - A wrong card's mark says how many times as much the answer resists. From 100 up that's rounded to
   two significant figures, as in 76,000, and a half goes up.
+- A pipe's outer diameter is printed in full, as the working's sums use it. Only the ratio of its
+  areas is rounded to one decimal place, and a half goes up.
 - "Solid layers" means all of the layers together, including a window's thin gap of trapped air.
 
 ## Limits
@@ -116,7 +119,7 @@ It's all in site/src, with each file's tests and styles beside it.
 | Marking and diagnosis | hand, mistakes, diagnosis, session |
 | The page's state, and older saves | study, first_layout |
 | Sorting | board, pile, card_face, section, textures, keys |
-| Feedback | verdict, lessons, evidence, review, profile, drops, numbers, sums, working, what_if |
+| Feedback | verdict, lessons, evidence, review, profile, drops, pipe_end, numbers, sums, working, what_if |
 | The frame | app, help, progress, start_over, titled_dialog |
 
 It uses Stet's look, sortable board, data table, dialogs, toasts, tooltips, shortcuts and icons. The

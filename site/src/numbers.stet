@@ -32,6 +32,12 @@ pub fn resistance_ratio(ratio: F64) -> Text {
   (rounded else panic("no card's numbers give a ratio so large")).with_commas()
 }
 
+// How many times one area another is, to one decimal place.
+pub fn area_ratio(ratio: F64) -> Text { (round_half_up(ratio * 10.0) / 10.0).to_fixed(1) }
+
+// Sums of decimals can come out as 0.30000000000000004.
+pub fn tidy(length: F64) -> Text { length.round_to(9).without_exponent() }
+
 // A half can come out as 12.499999999999998, and should still round as it does by hand.
 fn round_half_up(value: F64) -> F64 { value.round_to(9).round() }
 
@@ -44,3 +50,4 @@ expect resistance_ratio(9.94) == "9.9" and resistance_ratio(99.4) == "99"
 expect resistance_ratio(100.0) == "100" and resistance_ratio(144.6) == "140"
 expect resistance_ratio(994.0) == "990" and resistance_ratio(996.0) == "1,000"
 expect resistance_ratio(124.99999999999997) == "130" and resistance_ratio(1.25e6) == "1,300,000"
+expect area_ratio(6.0) == "6.0" and area_ratio(1.149) == "1.1" and area_ratio(23.0 / 20.0) == "1.2"

@@ -5,6 +5,7 @@ import ./drops { Drops }
 import ./hand { Placement }
 import ./heat
 import ./numbers
+import ./pipe_end { PipeEnd }
 import ./working { Working }
 
 pub view Review(placements: [Placement]) {
@@ -35,6 +36,7 @@ view MarkedCard(number: Int, placement: Placement) {
       {comment(placement)}
     </p>
     <Drops assembly={card.assembly}/>
+    <PipeEnd assembly={card.assembly}/>
     <Givens assembly={card.assembly}/>
     <button
       class="ghost open"

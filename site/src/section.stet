@@ -22,7 +22,11 @@ pub view Section(assembly: Assembly) {
       />
       match assembly.shape {
         :flat => <Slabs assembly={assembly}/>
-        :pipe(bore_mm) => <Rings assembly={assembly} bore_mm={bore_mm}/>
+        :pipe(bore_mm) => {
+          (x, y) = (width / 2.0, height / 2.0)
+          <Rings assembly={assembly} bore_mm={bore_mm} x={x} y={y}/>
+          <path class="leader" d="M74 {y}H{x}{disc(x, y, 1.2)}"/>
+        }
       }
     </svg>
     <Reading side="Inside" celsius={assembly.inner.celsius} is_hot={is_hot_inside}/>
@@ -49,9 +53,9 @@ view Slabs(assembly: Assembly) {
   }
 }
 
-view Rings(assembly: Assembly, bore_mm: F64) {
+// A pipe seen end on, around the point (x, y).
+pub view Rings(assembly: Assembly, bore_mm: F64, x: F64, y: F64) {
   radii = ring_radii(assembly, bore_mm)
-  (x, y) = (width / 2.0, height / 2.0)
 
   for at in reverse 0..assembly.layers.size {
     <SolidFill texture={assembly.layers[at].material.texture} outline={disc(x, y, radii[at + 1])}/>
@@ -61,7 +65,6 @@ view Rings(assembly: Assembly, bore_mm: F64) {
     is_hot={assembly.is_hot_inside()}
     outline={disc(x, y, radii[0])}
   />
-  <path class="leader" d="M74 {y}H{x}{disc(x, y, 1.2)}"/>
 }
 
 // Widths go by the square root, so that both a coat of paint and a castle wall fit.
@@ -72,7 +75,7 @@ fn slab_edges(assembly: Assembly) -> List<F64> {
 }
 
 // Rings are to scale, except that the thinnest are widened until they can be seen.
-fn ring_radii(assembly: Assembly, bore_mm: F64) -> List<F64> {
+pub fn ring_radii(assembly: Assembly, bore_mm: F64) -> List<F64> {
   scale = pipe_radius / (bore_mm / 2.0 + heat.thickness_mm(assembly.layers))
   widths = assembly.layers.map(layer => max(layer.mm * scale, thinnest_ring))
   List.filled_by(widths.size + 1, at => pipe_radius - widths[at..].sum())

@@ -2,7 +2,7 @@
 import fields
 import ./assembly { Assembly, Part, Shape }
 import ./heat
-import ./numbers
+import ./numbers { tidy }
 
 pub data Step { id: Text, part: Part, name: Text, sum: Text, resistance: Text, drop: Text }
 pub Step is fields.Fields
@@ -49,6 +49,3 @@ fn layer_sum(assembly: Assembly, at: Int) -> Text {
   diameter = bore_mm + 2.0 * heat.thickness_mm(assembly.layers[..at])
   "ln({tidy(diameter + 2.0 * layer.mm)} / {tidy(diameter)}) / (2π × {layer.k})"
 }
-
-// Sums of decimals can come out as 0.30000000000000004.
-fn tidy(length: F64) -> Text { length.round_to(9).without_exponent() }
