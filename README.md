@@ -9,6 +9,7 @@ resists heat most, and the page works out which rule you were really using.
    mistaken ones, and draws where the temperature drops on every card. A marked pipe also shows its
    rings, its outer diameter, and how many times the inner area its outer area is.
 3. Open **See the working** for a card's sums, and for sliders that change a copy of its numbers.
+   There a pipe's rings, diameter and areas follow the sliders.
 4. Deal the next hand, which is chosen to tell your three likeliest mistakes apart.
 
 There's no server. Your hand and your results are kept in the browser.

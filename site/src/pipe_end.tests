@@ -1,7 +1,8 @@
-import test_tabs { BrowserTab, css, open_tab, role }
+import test_tabs { BrowserTab, css, open_tab, role, wait }
 import ./assembly { Layer }
 import ./card { Card }
 import ./pupil { file_all, numbers_at }
+import ./round_numbers
 import ./samples { card_for, glass_capillary, house_wall, lagged_pipe, pane }
 import ./staged
 
@@ -40,6 +41,8 @@ test "a marked wall or window has no rings, diameter or areas" {
   tab = staged.open_marked([(card_for(house_wall()), :layers), (window, :inner)])
   expect tab.count(css(".drops")) == 2 and tab.count(css(".pipe-end")) == 0
   expect not tab.screen().contains("diameter") and not tab.screen().contains("area")
+  tab.click("See the working for {each("Sample", "Window")}")
+  expect tab.count(css("dialog .drops")) == 1 and tab.count(css(".pipe-end")) == 0
 }
 
 // A surface resists by 1/hA, so the areas follow from the resistances that the card is marked by.
@@ -60,4 +63,45 @@ test "each dealt pipe shows the diameter and the areas that its mark rests on" {
 
     tab.click("On to hand {number}")
   }
+}
+
+// The sliders for lengths begin at the smallest round number.
+fn slide(tab: BrowserTab, label: Str, to: F64) {
+  tab.type(label, "{round_numbers.all.count(stop => stop < to)}")
+}
+
+fn bore_outline(tab: BrowserTab, within: Str) -> Text? {
+  tab.attribute(css("{within} .pipe-end .fluid"), "d")
+}
+
+test "the working's pipe follows the sliders, and the marked card's doesn't" {
+  tab = staged.open_marked([(card_for(glass_capillary()), :layers)])
+  (marked, dealt_bore) = (tab.texts(css(".face")), bore_outline(tab, ".face"))
+  tab.click("See the working for Sample")
+  expect figures(tab, "dialog") == ["6.8 mm", "8.5 times"]
+  expect bore_outline(tab, "dialog") == dealt_bore
+  slide(tab, "Thickness of layer 1", to: 2.0)
+  expect figures(tab, "dialog") == ["4.8 mm", "6.0 times"]
+  expect bore_outline(tab, "dialog") != dealt_bore
+  slide(tab, "Inner diameter", to: 0.5)
+  expect figures(tab, "dialog") == ["4.5 mm", "9.0 times"]
+  expect figures(tab, ".face") == ["6.8 mm", "8.5 times"]
+  tab.click("Close")
+  expect figures(tab, ".face") == ["6.8 mm", "8.5 times"]
+  expect tab.texts(css(".face")) == marked and bore_outline(tab, ".face") == dealt_bore
+}
+
+test "the sliders' widest pipe keeps its bore, and fits a small phone" {
+  set_time_limit(2m)
+  tab = staged.open_marked([(card_for(lagged_pipe()), :layers)])
+  tab.resize(340, 700)
+  wait(2s)
+  expect not tab.overflows_horizontally(css(".face .pipe-end"))
+  tab.click("See the working for Sample")
+  slide(tab, "Inner diameter", to: 0.1)
+  slide(tab, "Thickness of layer 1", to: 0.12)
+  slide(tab, "Thickness of layer 2", to: 1000.0)
+  expect figures(tab, "dialog") == ["2000.34 mm", "20003.4 times"]
+  expect tab.bounding_box(css("dialog .pipe-end .fluid")).width > 4.0
+  expect not tab.overflows_horizontally(css("dialog .pipe-end"))
 }

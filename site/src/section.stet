@@ -9,6 +9,7 @@ const width = 280.0
 const height = 92.0
 const pipe_radius = 41.0
 const thinnest_ring = 3.0
+const least_bore_radius = 3.0
 
 pub view Section(assembly: Assembly) {
   is_hot_inside = assembly.is_hot_inside()
@@ -74,9 +75,11 @@ fn slab_edges(assembly: Assembly) -> List<F64> {
   List.filled_by(widths.size + 1, at => left + widths[..at].sum())
 }
 
-// Rings are to scale, except that the thinnest are widened until they can be seen.
+// Rings are to scale, except that the thinnest are widened until they can be seen. The working's
+// sliders can make a bore too narrow to see as well, and then the rings make room for it.
 pub fn ring_radii(assembly: Assembly, bore_mm: F64) -> List<F64> {
   scale = pipe_radius / (bore_mm / 2.0 + heat.thickness_mm(assembly.layers))
   widths = assembly.layers.map(layer => max(layer.mm * scale, thinnest_ring))
-  List.filled_by(widths.size + 1, at => pipe_radius - widths[at..].sum())
+  squeeze = min(1.0, (pipe_radius - least_bore_radius) / widths.sum())
+  List.filled_by(widths.size + 1, at => pipe_radius - widths[at..].sum() * squeeze)
 }

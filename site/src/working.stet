@@ -3,6 +3,7 @@ import extra/data_table
 import ./assembly { Assembly }
 import ./card { Card }
 import ./drops { Drops }
+import ./pipe_end { PipeEnd }
 import ./sums
 import ./titled_dialog { TitledDialog }
 import ./what_if { WhatIf }
@@ -12,7 +13,7 @@ pub view Working(card: Card, on.close) {
 
   <TitledDialog title={card.title} is_wide on.close={on.close()}>
     <div class="bench">
-      <div class="picture"><Drops assembly={@assembly}/></div>
+      <div class="picture"><Drops assembly={@assembly}/><PipeEnd assembly={@assembly}/></div>
       <WhatIf assembly={edit @assembly} dealt={card.assembly}/>
     </div>
     <Steps assembly={@assembly}/>
