@@ -72,6 +72,11 @@ The page is written in Stet, whose pages are experimental. It has only been trie
 - Only tested: that the dealer finds such a hand, for all 35 sets of three mistakes, that it has every
   kind of card and at least two for each pile, and that it seldom repeats the last hand's scenes.
 
+**A card's place in the deck says nothing about its answer** (chooser.stet, session.stet).
+- Proved: a hand is dealt with its cards in just the order that a shuffle left them.
+- Only tested: that the deck offers them in that order, and that the dealer's check favors no order.
+  Over 1,000 first hands and 1,000 second hands, no place and no pair of places favors an answer.
+
 The drawings, the labels, the working, dragging and the keys are only tested. Nothing checks the
 typical values of h and k against a reference.
 

@@ -1,5 +1,6 @@
 // A run of hands, each dealt in the light of the one before.
 import json { Json }
+import random
 import ./assembly { Part }
 import ./card { Card }
 import ./dealer
@@ -102,6 +103,9 @@ fn deal_hand(seed: Int, ranking: [Mistake], recent: [Text]) -> Hand {
   require ranking.size >= 3
   claim not result.is_marked and separates(result, ranking[..3])
   claim misleads(result, ranking[0]) and trips_every_mistake(result)
+
+  // Nothing reorders the cards once they're shuffled, so a card's place can't give its answer away.
+  claim any random.Rng.shuffle<Card>(_, shuffled) returned _ { cards_of(result) == shuffled }
 
   Hand(dealer.deal(seed, ranking, recent: recent))
 }
