@@ -50,6 +50,8 @@ The page is written in Stet, whose pages are experimental. It has only been trie
 - Only tested: that the page prints those numbers in the deck, in a pile and on the marked card, that
   the sliders leave them alone, and that a card from the first version, which saved no k, gets the
   one that it showed.
+- Only tested: that a marked pipe's outer diameter and areas come from those numbers too, whatever is
+  done with the sliders, and that an unmarked card shows neither.
 - Only tested: that an open working or a lifted card never carries over to another hand.
 
 **A misconception is named only when it explains more placements than the correct rule**
@@ -76,6 +78,12 @@ The page is written in Stet, whose pages are experimental. It has only been trie
 - Proved: a hand is dealt with its cards in just the order that a shuffle left them.
 - Only tested: that the deck offers them in that order, and that the dealer's check favors no order.
   Over 1,000 first hands and 1,000 second hands, no place and no pair of places favors an answer.
+
+**Each hand is drawn afresh,** whether it's the first, the next or a fresh start (app.stet, study.stet).
+- Proved: the dealer's seed is always a random number, out of a billion, that the page has just drawn.
+  It's never a fixed one, or one that was kept from an earlier press.
+- Only tested: that starting over and dealing really show those new cards, and that hands have few
+  cards in common. Nothing stops chance from repeating a card.
 
 The drawings, the labels, the working, dragging and the keys are only tested. Nothing checks the
 typical values of h and k against a reference.

@@ -1,4 +1,5 @@
 import icons { Icon }
+import random
 import widgets/dialog
 import widgets/shortcuts
 import widgets/toasts
@@ -16,6 +17,9 @@ import ./verdict { Verdict }
 // Once a session is saved, it changes only by a move, unless the student agrees to erase it.
 claim never uses Storage.set except [study.make_move, study.start_over, study.keep_first_hand]
 claim before study.start_over() { dialog.confirm returned true }
+
+// Every hand is drawn afresh, from one of a billion seeds, so marked cards aren't dealt again.
+claim before random.new(seed) { Random.below(1_000_000_000) returned seed }
 
 // The button that was pressed has gone, so reading starts again from the top.
 task start_screen {

@@ -1,4 +1,4 @@
-import test_tabs { css, open_tab }
+import test_tabs { BrowserTab, css, open_tab }
 import ./assembly { Assembly, Layer }
 import ./hand { Hand }
 import ./pupil { file_all, read_top_card, titles_in }
@@ -219,4 +219,65 @@ test "a tab that failed to save doesn't later replace another tab's results" {
   theirs = other.stored(:local, "session")
   one.press("1")
   expect one.stored(:local, "session") == theirs
+}
+
+// Marks the hand, and returns the numbers on each of its cards.
+fn mark_hand(tab: BrowserTab) -> List<Text> {
+  for _ in 0..9 { tab.press("2") }
+  tab.click("Mark my sort")
+  tab.texts(css(".givens"))
+}
+
+// Chance repeats a card or two. A seed that's used again repeats most of them, in any order.
+fn are_drawn_afresh(hands: [List<Text>]) -> Bool {
+  for at, hand in hands {
+    if hand.size != 9 or hands[..at].any(earlier => hand.count(card => earlier.has(card)) > 4) {
+      return false
+    }
+  }
+
+  true
+}
+
+test "starting over deals fresh cards each time, even if nothing can be saved" {
+  set_time_limit(2m)
+  tab = open_tab("/")
+  tab.set_storage_full(each(false, true))
+  var hands: List<List<Text>> = [mark_hand(tab)]
+  for _ in 0..2 {
+    for button in ["Progress", "Start over", "Erase"] { tab.click(button) }
+    hands.push(mark_hand(tab))
+  }
+
+  expect are_drawn_afresh(hands)
+}
+
+test "one saved hand is followed by fresh cards each time that it's opened" {
+  set_time_limit(2m)
+  reloads = each(true, false)
+  tab = open_tab("/")
+  var hands: List<List<Text>> = [mark_hand(tab)]
+  marked = tab.stored(:local, "session")
+  for _ in 0..2 {
+    tab.store(:local, "session", marked)
+    if reloads { tab.reload() }
+    tab.click("Deal the next hand")
+    hands.push(mark_hand(tab))
+  }
+
+  expect are_drawn_afresh(hands)
+}
+
+test "two students who sort alike get different hands, and neither has one come round again" {
+  set_time_limit(2m)
+  var hands = List<List<Text>>()
+  for browser in ["one", "other"] {
+    tab = open_tab("/", browser: browser)
+    for _ in 0..4 {
+      hands.push(mark_hand(tab))
+      tab.click("Deal the next hand")
+    }
+  }
+
+  expect are_drawn_afresh(hands)
 }
