@@ -76,8 +76,9 @@ The page is written in Stet, whose pages are experimental. It has only been trie
 
 **A card's place in the deck says nothing about its answer** (chooser.stet, session.stet).
 - Proved: a hand is dealt with its cards in just the order that a shuffle left them.
-- Only tested: that the deck offers them in that order, and that the dealer's check favors no order.
-  Over 1,000 first hands and 1,000 second hands, no place and no pair of places favors an answer.
+- Only tested: that the session and the deck keep that order, and that neither the shuffle nor the
+  dealer's check favors one. Over 1,000 first hands and 1,000 second hands, no place and no pair of
+  places favors an answer.
 
 **Each hand is drawn afresh,** whether it's the first, the next or a fresh start (app.stet, study.stet).
 - Proved: the dealer's seed is always a random number, out of a billion, that the page has just drawn.

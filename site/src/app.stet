@@ -18,7 +18,7 @@ import ./verdict { Verdict }
 claim never uses Storage.set except [study.make_move, study.start_over, study.keep_first_hand]
 claim before study.start_over() { dialog.confirm returned true }
 
-// Every hand is drawn afresh, from one of a billion seeds, so marked cards aren't dealt again.
+// Every hand is drawn afresh, from one of a billion seeds. A fixed seed brings marked cards back.
 claim before random.new(seed) { Random.below(1_000_000_000) returned seed }
 
 // The button that was pressed has gone, so reading starts again from the top.

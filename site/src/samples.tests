@@ -68,9 +68,7 @@ pub fn furnace_door() -> Assembly {
 }
 
 // Its outer h is the lower, but its resistances are 1.99, 0.34 and 0.78.
-pub fn glass_capillary() -> Assembly {
-  Assembly { ..pane(200.0, 3.0, 60.0), shape: :pipe(0.8) }
-}
+pub fn glass_capillary() -> Assembly { Assembly { ..pane(200.0, 3.0, 60.0), shape: :pipe(0.8) } }
 
 // Its resistances are 0.00531, 0.0000379 and 2.89.
 pub fn hot_water_pipe() -> Assembly {
