@@ -10,7 +10,10 @@ resists heat most, and the page works out which rule you were really using.
    rings, its outer diameter, and how many times the inner area its outer area is.
 3. Open **See the working** for a card's sums, and for sliders that change a copy of its numbers.
    There a pipe's rings, diameter and areas follow the sliders.
-4. Deal the next hand, which is chosen to tell your three likeliest mistakes apart.
+4. Deal the next hand, which is chosen to tell your three likeliest mistakes apart, and to test
+   each mistake that you haven't yet overcome.
+5. Finish, with two hands in a row of at least 8 right and no mistake open. **Progress** keeps the
+   finish, to show to a teacher.
 
 There's no server. Your hand and your results are kept in the browser.
 
@@ -20,6 +23,30 @@ The page is written in Stet, whose pages are experimental. It has only been trie
     stet test           # runs the tests, some of them in Chromium
     stet prove          # proves the claims
     stet release        # writes the site to site/dist
+
+## Twins, overcoming and finishing
+
+**Twins.** Every hand has two pairs of twins, and no other repeated title. Twins have the same title
+and different answers, and differ in just one way: a layer's thickness, a layer's material with its
+k, or one side's fluid with its h. A hand's two pairs use different ways. Nothing points them out
+until they're marked. Then a pair is shown together, among the wrong cards if either is wrong, with
+the difference picked out and a sentence on how it moved the answer.
+
+**Overcoming a mistake.** A card *tests* a mistake if that mistake would file it wrongly.
+- Whenever a diagnosis names a mistake, even as a hint or in a tie, it's *open* with a count of 0.
+- At each later marking, the count returns to 0 if any card that tests it is filed where the mistake
+  would file it. Otherwise each card that tests it and is filed right adds 1.
+- At 4 or more it's *overcome*, and stays so unless it's named again.
+- Every hand has at least two cards that test each open mistake.
+- Progress and the feedback list each mistake that has ever been named, and no other.
+
+**Finishing.** A student finishes at the first marking that leaves no mistake open, if that hand and
+the one before it each have at least 8 right. Until then the feedback says what's still needed. The
+finish gives the hands taken, the cards right in them and the mistakes overcome. Play can go on, but
+the finish stays in Progress as it was until the student starts over.
+
+**Hands that were dealt before there was a finish** open the mistakes that they name, and are
+included in the finish's totals. They do nothing else toward overcoming or finishing.
 
 ## The rules that it keeps
 
