@@ -25,6 +25,9 @@ pub fn Mistake.pick(self, card: Card) -> Part {
   }
 }
 
+// A card tests a mistake if that mistake would file it wrongly.
+pub fn Mistake.is_tested_by(self, card: Card) -> Bool { @pick(card) != card.answer() }
+
 fn layers_if(card: Card, blames_layers: Bool) -> Part {
   if blames_layers { :layers } else { heat.resistances(card.assembly).larger_surface() }
 }

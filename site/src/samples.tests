@@ -1,6 +1,7 @@
 // Assemblies and cards that several test files share, small enough to work out by hand.
 import ./assembly { Assembly, Celsius, Fluid, Layer, Measure }
 import ./card { Card }
+import ./materials { Material }
 
 pub fn fluid(celsius: Celsius, h: Measure) -> Fluid {
   Fluid { medium: if h < 200.0 { :moving_air } else { :flowing_water }, celsius, h }
@@ -73,4 +74,29 @@ pub fn glass_capillary() -> Assembly { Assembly { ..pane(200.0, 3.0, 60.0), shap
 // Its resistances are 0.00531, 0.0000379 and 2.89.
 pub fn hot_water_pipe() -> Assembly {
   Assembly { ..pane(3000.0, 1.0, 5.0), shape: :pipe(20.0), layers: [Layer(:copper, 1.0)] }
+}
+
+// Its resistances are 0.125, then 0.00089 in steel or 0.333 in pine, and 0.04.
+pub fn door(material: Material) -> Assembly {
+  Assembly {
+    shape: :flat,
+    inner: Fluid { medium: :still_air, celsius: 18, h: 8.0 },
+    layers: [Layer(material, 40.0)],
+    outer: Fluid { medium: :moving_air, celsius: -2, h: 25.0 },
+  }
+}
+
+// Its resistances are 0.125, 0.0357 for each 100 mm, and 0.02.
+pub fn granite_wall(mm: Measure) -> Assembly {
+  Assembly {
+    shape: :flat,
+    inner: Fluid { medium: :still_air, celsius: 12, h: 8.0 },
+    layers: [Layer(:granite, mm)],
+    outer: Fluid { medium: :wind, celsius: -8, h: 50.0 },
+  }
+}
+
+// Its resistances are 0.02, 0.0008 and 0.0005.
+pub fn cooled_furnace_door() -> Assembly {
+  Assembly { ..furnace_door(), outer: Fluid { medium: :flowing_water, celsius: 25, h: 2000.0 } }
 }
