@@ -17,6 +17,7 @@ const walls: List<Scene> = [
     inner: (:still_air, 12),
     outer: (:wind, -8),
     layers: [(:granite, 100.0, 600.0)],
+    twist: :thickness(0),
   },
   Scene {
     title: "Concrete garage wall",
@@ -73,6 +74,7 @@ const walls: List<Scene> = [
     inner: (:flue_gas, 500),
     outer: (:still_air, 25),
     layers: [(:cast_iron, 25.0, 60.0)],
+    twist: :outer_fluid(:flowing_water),
   },
   Scene {
     title: "Pottery kiln",
@@ -108,6 +110,7 @@ const walls: List<Scene> = [
     inner: (:still_water, 12),
     outer: (:still_air, 34),
     layers: [(:concrete, 80.0, 400.0)],
+    twist: :thickness(0),
   },
   Scene {
     title: "Lined process tank",
@@ -122,6 +125,30 @@ const walls: List<Scene> = [
     inner: (:still_air, 16),
     outer: (:wind, 2),
     layers: [(:plaster, 10.0, 15.0), (:brick, 200.0, 300.0)],
+  },
+  Scene {
+    title: "Storehouse door",
+    kind: :wall,
+    inner: (:still_air, 18),
+    outer: (:moving_air, -2),
+    layers: [(:steel, 30.0, 50.0)],
+    twist: :material(0, :pine),
+  },
+  Scene {
+    title: "Mountain hut wall",
+    kind: :wall,
+    inner: (:still_air, 14),
+    outer: (:wind, -12),
+    layers: [(:concrete, 100.0, 150.0)],
+    twist: :material(0, :pine),
+  },
+  Scene {
+    title: "Timber shed wall",
+    kind: :wall,
+    inner: (:still_air, 15),
+    outer: (:moving_air, 3),
+    layers: [(:pine, 8.0, 50.0)],
+    twist: :thickness(0),
   },
 ]
 
@@ -157,6 +184,7 @@ const pipes: List<Scene> = [
     inner: (:flowing_water, 2),
     outer: (:still_water, 10),
     layers: [(:vinyl, 2.0, 4.0)],
+    twist: :material(0, :stainless),
   },
   Scene {
     title: "Scaled condenser tube",
@@ -165,6 +193,7 @@ const pipes: List<Scene> = [
     inner: (:flowing_water, 20),
     outer: (:steam, 45),
     layers: [(:limescale, 0.1, 2.0), (:copper, 1.0, 2.0)],
+    twist: :thickness(0),
   },
   Scene {
     title: "Oil cooler tube",
@@ -173,6 +202,7 @@ const pipes: List<Scene> = [
     inner: (:oil, 90),
     outer: (:flowing_water, 25),
     layers: [(:copper, 0.8, 1.5)],
+    twist: :outer_fluid(:blown_air),
   },
   Scene {
     title: "Cast iron water main",
@@ -237,6 +267,7 @@ const pipes: List<Scene> = [
     inner: (:flowing_water, 12),
     outer: (:still_air, 32),
     layers: [(:rubber, 2.0, 3.0)],
+    twist: :outer_fluid(:still_water),
   },
   Scene {
     title: "Fabric duct on a roof",
@@ -261,6 +292,25 @@ const pipes: List<Scene> = [
     inner: (:flue_gas, 250),
     outer: (:still_air, 20),
     layers: [(:stainless, 0.5, 1.0)],
+    twist: :outer_fluid(:wind),
+  },
+  Scene {
+    title: "Truck coolant hose",
+    kind: :pipe,
+    bore: (30.0, 60.0),
+    inner: (:flowing_water, 90),
+    outer: (:blown_air, 35),
+    layers: [(:rubber, 2.0, 10.0)],
+    twist: :thickness(0),
+  },
+  Scene {
+    title: "Steam coil in a plating bath",
+    kind: :pipe,
+    bore: (10.0, 20.0),
+    inner: (:steam, 130),
+    outer: (:still_water, 60),
+    layers: [(:stainless, 1.0, 2.0)],
+    twist: :material(0, :ptfe),
   },
 ]
 
@@ -271,6 +321,7 @@ const windows: List<Scene> = [
     inner: (:still_air, 20),
     outer: (:moving_air, -5),
     layers: [(:glass, 3.0, 6.0)],
+    twist: :inner_fluid(:blown_air),
   },
   Scene {
     title: "Double-glazed window",
@@ -341,5 +392,29 @@ const windows: List<Scene> = [
     inner: (:blown_air, -20),
     outer: (:still_air, 20),
     layers: [(:acrylic, 3.0, 6.0)],
+  },
+  Scene {
+    title: "Acrylic aquarium front",
+    kind: :window,
+    inner: (:still_water, 26),
+    outer: (:still_air, 19),
+    layers: [(:acrylic, 10.0, 60.0)],
+    twist: :thickness(0),
+  },
+  Scene {
+    title: "Pool viewing window",
+    kind: :window,
+    inner: (:still_water, 28),
+    outer: (:still_air, 20),
+    layers: [(:glass, 40.0, 80.0)],
+    twist: :material(0, :acrylic),
+  },
+  Scene {
+    title: "Bus windshield",
+    kind: :window,
+    inner: (:blown_air, 28),
+    outer: (:still_air, 2),
+    layers: [(:glass, 2.5, 3.0), (:vinyl, 0.8, 0.8), (:glass, 2.5, 3.0)],
+    twist: :outer_fluid(:rushing_air),
   },
 ]

@@ -3,6 +3,8 @@ import ./assembly { Assembly, Fluid, Layer }
 import ./card { Card }
 import ./pupil { Printed }
 import ./round_numbers { between }
+import ./samples { door, granite_wall }
+import ./twins { Way }
 
 fn cards_from(scene: Scene) -> List<Card> {
   var rng = random.new(1), cards = List<Card>()
@@ -28,8 +30,20 @@ test "a scene's answer can depend on its numbers, and its near ties are dropped"
   expect answers.has(:inner) and answers.has(:layers) and answers.size < 60
 }
 
-// Every set of numbers that a scene can be drawn with.
+// Every set of numbers that a scene can be drawn with, in either of its forms.
 fn assemblies_of(scene: Scene) -> List<Assembly> {
+  var other = scene
+  match scene.twist {
+    none | some(:thickness(_)) => return untwisted_assemblies(scene)
+    some(:material(at, material)) => other.layers[at].0 = material
+    some(:inner_fluid(medium)) => other.inner.0 = medium
+    some(:outer_fluid(medium)) => other.outer.0 = medium
+  }
+
+  untwisted_assemblies(scene) + untwisted_assemblies(other)
+}
+
+fn untwisted_assemblies(scene: Scene) -> List<Assembly> {
   var stacks: List<List<Layer>> = [[]]
   for (material, least, most) in scene.layers {
     stacks = stacks.flat_map(stack => between(least, most).map(mm => stack + [Layer(material, mm)]))
@@ -82,4 +96,47 @@ test "the pupil's sums agree on every card that could be dealt, and on every nea
       }
     }
   }
+}
+
+fn twins_from(scene: Scene, draws: Int = 400) -> List<(Card, Card)> {
+  var rng = random.new(1), pairs = List<(Card, Card)>()
+  for _ in 0..draws {
+    if scene.draw_twins(edit rng) is some(pair) { pairs.push(pair) }
+  }
+
+  pairs
+}
+
+test "at least twelve scenes can be twins, with walls, pipes and windows for each way" {
+  twisted = scenes.filter(scene => not twins_from(scene).is_empty())
+  expect twisted.size >= 12 and twisted == scenes.filter(scene => scene.twist is not none)
+  for way in Way.all {
+    expect Set.of(twisted.filter(it => it.twist?.way() == way).map(it => it.kind)).size == 3
+  }
+}
+
+test "a scene with a twist often makes twins, from its own numbers and in its own way" {
+  for scene in scenes.filter(it => it.twist is not none) {
+    (possible, pairs) = (assemblies_of(scene), twins_from(scene))
+    expect pairs.size >= 20
+    for (one, other) in pairs {
+      expect possible.has(one.assembly) and possible.has(other.assembly)
+      expect twins.difference(one, other)?.way() == scene.twist?.way()
+    }
+  }
+}
+
+test "a scene with a twist can have either answer when it's dealt alone" {
+  for scene in scenes.filter(it => it.twist is not none) {
+    expect Set.of(cards_from(scene).map(card => card.answer())).size >= 2
+  }
+}
+
+test "the steel and pine doors can be dealt as twins, and so can 100 and 600 mm of granite" {
+  (title, one, other) = each(
+    ("Storehouse door", door(:steel), door(:pine)),
+    ("Granite barn wall", granite_wall(100.0), granite_wall(600.0)),
+  )
+  scene = scenes.first_where(it => it.title == title) else panic("there's no such scene")
+  expect twins_from(scene, draws: 10000).any(it => it.0.assembly == one and it.1.assembly == other)
 }
