@@ -3,6 +3,7 @@ import icons { Icon }
 import extra/sortable
 import widgets/shortcuts
 import ./assembly { Part }
+import ./card { Card }
 import ./card_face { CardFace, Givens }
 import ./keys
 import ./pile { Pile }
@@ -18,12 +19,20 @@ fn drop_card(move: sortable.Move<Int>) {
   }
 }
 
+// Twins share a title, so a screen reader needs more. Every card gets its place in the deal, since
+// numbering only the twins would point them out.
+fn spoken_name(card: Card, index: Int) -> Text { "{card.title}, card {index + 1}" }
+
 pub view Board() {
-  live titles = study.hand.placements.map(placement => placement.card.title)
+  live cards = study.hand.placements.map(placement => placement.card)
   live top_card = study.deck.filter(index => index == study.deck.first())
   live lists = [@top_card] + Part.all.map(part => study.hand.cards_in(part))
-  live board =
-    sortable.board(@lists, index => index, index => @titles[index], on.move: drop_card(value))
+  live board = sortable.board(
+    @lists,
+    index => index,
+    index => spoken_name(@cards[index], index),
+    on.move: drop_card(value),
+  )
 
   // A key that filed a lifted card would leave the board still carrying it.
   fn is_held_back(key: KeyEvent) -> Bool {
@@ -38,7 +47,7 @@ pub view Board() {
     <section class="deck" class.stacked={study.deck.size > 1} class.spent={study.deck.is_empty()}>
       <header>
         <h2>"Hand {study.current.hand_number()}"</h2>
-        <p role="status">"{study.deck.size} of {@titles.size} left to file"</p>
+        <p role="status">"{study.deck.size} of {@cards.size} left to file"</p>
       </header>
       <sortable.Column board={@board} index={0} label="Deck" class="cards">
         view row(index) { <LooseCard index={index}/> }
@@ -61,14 +70,15 @@ pub view Board() {
 view LooseCard(index: Int) {
   placement = study.hand.placements.get(index) else return
   card = placement.card
+  name = spoken_name(card, index)
 
-  <CardFace card={card}>
+  <CardFace card={card} name={name}>
     <Section assembly={card.assembly}/>
     <Givens assembly={card.assembly}/>
     if placement.pile is not none {
       <button
         class="put-back ghost icon small"
-        aria-label="Put back {card.title}"
+        aria-label="Put back {name}"
         data-tip="Put back in the deck"
         on.click={study.put_back(index)}
       >

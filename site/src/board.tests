@@ -1,5 +1,7 @@
 import test_tabs { BrowserTab, css, open_tab, wait }
 import ./pupil { file_all, titles_in }
+import ./samples { card_for, door, tent }
+import ./staged
 
 with test_tabs
 
@@ -65,7 +67,7 @@ test "a card that's put back comes up next" {
   top = titles_in(tab, ".deck")
   tab.click("File under Solid layers")
   tab.click("File under Inner surface")
-  tab.click("Put back {top[0]}")
+  tab.click("Put back {top[0]}, card 1")
   expect titles_in(tab, ".deck") == top and titles_in(tab, ".pile.part-layers") == []
 }
 
@@ -114,4 +116,17 @@ test "a number key doesn't strand a card that's being carried by the keys" {
   expect tab.count(css(".holding")) == 0 and tab.is_visible("9 of 9 left to file")
   tab.press("3")
   expect tab.count(css(".pile.part-outer .face")) == 1
+}
+
+test "a screen reader can tell twins' controls apart, and they're named like any other card's" {
+  (steel, pine) = (card_for(door(:steel), title: "Door"), card_for(door(:pine), title: "Door"))
+  tab = staged.open_deck([steel, card_for(tent(), title: "Tent"), pine])
+  file_all(tab, _ => 0)
+  for name in ["Door, card 1", "Tent, card 2", "Door, card 3"] {
+    expect tab.count("Move {name}") == 1 and tab.count("Put back {name}") == 1
+    expect tab.count(css(".face[aria-label=\"{name}\"]")) == 1
+  }
+
+  tab.click("Put back Door, card 3")
+  expect tab.texts(css(".deck .given.part-layers")) == ["Pine, 40 mm k = 0.12"]
 }

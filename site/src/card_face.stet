@@ -2,8 +2,9 @@
 import ./assembly { Assembly, Fluid }
 import ./card { Card }
 
-pub view CardFace(card: Card, children: view(), ...article) {
-  <article class="face" aria-label={card.title} ...>
+// `name` is what a screen reader calls it.
+pub view CardFace(card: Card, name: Str, children: view(), ...article) {
+  <article class="face" aria-label={name} ...>
     <h3>{card.title}</h3>
     children()
   </article>

@@ -56,7 +56,7 @@ test "each dealt pipe shows the diameter and the areas that its mark rests on" {
     for pipe in pipes {
       parts = pipe.resistances()
       ratio = parts[0] * pipe.inner_h / (parts[2] * pipe.outer_h)
-      shown = numbers_at(tab, "{pipe.selector()} .pipe-end b")
+      shown = numbers_at(tab, "{pipe.selector(tab)} .pipe-end b")
       expect shown[0].is_near(ratio * (pipe.bore else panic("it's a pipe")), 1e-9)
       expect (shown[1] - ratio).abs() < 0.0501
     }

@@ -57,7 +57,13 @@ pub fn Printed.drops(self) -> List<F64> {
   parts.map(part => (@temperatures[0] - @temperatures[1]) * part / parts.sum())
 }
 
-pub fn Printed.selector(self) -> Text { ".face[aria-label=\"{@title}\"]" }
+// Finds the card on the screen by its title and its numbers, since twins share a title.
+pub fn Printed.selector(self, tab: BrowserTab) -> Text {
+  face = ".face[aria-label^=\"{@title}\"]"
+  List.filled_by(9, at => "li:nth-child({at + 1}) > {face}")
+    .first_where(it => tab.texts(css("{it} .givens p")) == @lines[2..])
+    else panic("no card on the screen has those numbers")
+}
 
 pub fn Printed.right_pile(self) -> Int {
   parts = @resistances()

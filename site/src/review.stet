@@ -29,7 +29,11 @@ view MarkedCard(number: Int, placement: Placement) {
 
   card = placement.card
 
-  <CardFace card={card} class={if placement.is_right() { "right" } else { "wrong" }}>
+  <CardFace
+    card={card}
+    name={card.title}
+    class={if placement.is_right() { "right" } else { "wrong" }}
+  >
     <span class="card-number">"{number}"</span>
     <p class="mark">
       <Icon name={if placement.is_right() { icons.circle_check } else { icons.circle_x }}/>

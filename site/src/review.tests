@@ -13,7 +13,7 @@ fn fall_of(tab: BrowserTab, selector: Str) -> F64 {
 }
 
 fn lines_on(tab: BrowserTab, card: Printed, temperatures: Str) -> List<Text> {
-  at = card.selector()
+  at = card.selector(tab)
   tab.texts(css("{at} {temperatures}")) + tab.texts(css("{at} .givens p"))
 }
 
@@ -56,15 +56,15 @@ test "a hand is marked only when it's all filed, and then can't be changed" {
   tab = open_tab("/")
   cards = file_all(tab, _ => 1)
   expect tab.count(css(".drops")) == 0
-  tab.click("Put back {cards[3].title}")
+  tab.click("Put back {cards[3].title}, card 4")
   expect not tab.is_visible("Mark my sort")
   tab.click("File under Solid layers")
-  expect tab.is_visible("Move {cards[3].title}")
+  expect tab.is_visible("Move {cards[3].title}, card 4")
   tab.click("Mark my sort")
   expect tab.count(css(".drops")) == 9
   expect not tab.is_visible("Mark my sort")
-  expect not tab.is_visible("Put back {cards[3].title}")
-    and not tab.is_visible("Move {cards[3].title}")
+  expect not tab.is_visible("Put back {cards[3].title}, card 4")
+    and not tab.is_visible("Move {cards[3].title}, card 4")
 }
 
 test "the wrong cards come first, and each says how far out it was" {
@@ -76,7 +76,7 @@ test "the wrong cards come first, and each says how far out it was" {
   for card in wrong {
     side = if card.right_pile() == 0 { "inner" } else { "outer" }
     times = by_hand(card.resistances()[card.right_pile()] / card.resistances()[1])
-    expect tab.texts(css("{card.selector()} .mark"))
+    expect tab.texts(css("{card.selector(tab)} .mark"))
       == ["You chose the solid layers, but the {side} surface resists {times} times as much."]
   }
 }
@@ -109,7 +109,7 @@ test "each card's figures and line show its true drops" {
   cards = file_all(tab, _ => 0)
   tab.click("Mark my sort")
   for card in cards {
-    (at, drops) = (card.selector(), card.drops())
+    (at, drops) = (card.selector(tab), card.drops())
     for part, shown in numbers_at(tab, "{at} .share b") {
       expect (shown - drops[part].abs()).abs() < 0.051
     }

@@ -82,7 +82,12 @@ test "a tab that missed the marking can't move a card or mark it again" {
   sorted = tab.stored(:local, "session") else panic("nothing was saved")
   marked = sorted.replace(`"is_marked":false`, `"is_marked":true`)
   tab.store(:local, "session", marked, is_heard: false)
-  if each(true, false) { tab.click("Put back {cards[0].title}") } else { tab.click("Mark my sort") }
+  if each(true, false) {
+    tab.click("Put back {cards[0].title}, card 1")
+  } else {
+    tab.click("Mark my sort")
+  }
+
   expect tab.count(css(".mark")) == 9 and tab.stored(:local, "session") == marked
 }
 
