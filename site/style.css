@@ -25,6 +25,14 @@ button.primary { min-height: 2.75rem; padding-inline: 1.3rem; font-size: 1rem }
 
 sub { line-height: 0 }
 
+mark {
+  padding: 0.05em 0.25em;
+  border-radius: 4px;
+  background: light-dark(#ffe08a, #6a4e0c);
+  color: var(--foreground);
+  box-decoration-break: clone;
+}
+
 /* Each part keeps its color wherever it's mentioned or drawn. */
 .part-inner { --part: var(--inner) }
 .part-layers { --part: var(--layers) }

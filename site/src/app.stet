@@ -5,6 +5,7 @@ import widgets/shortcuts
 import widgets/toasts
 import widgets/tooltips
 import ./board { Board }
+import ./groups
 import ./help { Help }
 import ./keys
 import ./progress { Progress }
@@ -90,10 +91,10 @@ view Unreadable() {
 }
 
 view Feedback() {
-  wrong_first = study.hand.placements.sorted_by(placement => placement.is_right())
+  shown = groups.wrong_first(study.hand.placements)
 
-  <Verdict placements={wrong_first}/>
-  <Review placements={wrong_first}/>
+  <Verdict placements={shown.flat_map(group => group.placements)}/>
+  <Review groups={shown}/>
   <button class="onward" on.click={study.deal_next()}>
     "On to hand {study.current.hand_number() + 1}"
   </button>

@@ -9,7 +9,24 @@ ol {
   list-style: none;
 }
 
-li { position: relative; display: flex; margin: 0; --label-size: 9.5px }
+.marked { position: relative; display: flex; margin: 0; --label-size: 9.5px }
+
+.twins {
+  grid-column: 1 / -1;
+  display: grid;
+  gap: 0.6rem 1.1rem;
+  margin: 0;
+  padding: clamp(0.4rem, 1.5vw, 0.9rem);
+  border-radius: 16px;
+  background: color-mix(in srgb, var(--rule) 55%, var(--paper));
+}
+
+.twins ol { grid-template-columns: repeat(auto-fit, minmax(min(100%, 19rem), 1fr)); gap: 0.7rem; margin: 0 }
+
+@media (min-width: 72rem) {
+  .twins { grid-template-columns: minmax(0, 1fr) minmax(0, 2.1fr) }
+}
+
 .card-number { position: absolute; top: 0.6rem; right: 0.8rem; color: var(--muted-foreground) }
 .open { margin-top: auto; border-top: 1px solid var(--rule); border-radius: 0; outline-offset: -3px }
 .right { --tone: var(--success) }
@@ -18,7 +35,7 @@ li .wrong { --tone: var(--destructive); border-color: var(--tone) }
 .mark :global(svg) { flex: none; width: 1.05rem; height: 1.05rem }
 
 @media (prefers-reduced-motion: no-preference) {
-  li { animation: turn-over 0.45s ease-out backwards }
+  .marked { animation: turn-over 0.45s ease-out backwards }
 }
 
 @keyframes turn-over {
