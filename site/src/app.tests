@@ -2,7 +2,7 @@ import test_tabs { BoundingBox, css, open_tab, wait }
 import ./dealer
 import ./hand { Hand }
 import ./mistakes { Mistake }
-import ./pupil { file_all }
+import ./pupil { file_all, working_of }
 import ./staged
 
 with test_tabs
@@ -94,7 +94,7 @@ test "every screen fits a small phone" {
   wait(2s)
   expect not tab.overflows_horizontally(css("html"))
   for button in [
-    css("li:first-child .open"),
+    working_of(1),
     css("[aria-label=Formulas]"),
     css("[aria-label=Progress]"),
   ] {
@@ -135,9 +135,9 @@ test "nothing that a student was doing to one hand carries over to a hand that r
   tab = staged.open_saved(staged.saved_session(hand_for(1, is_marked)))
   wait(1s)
   match activity {
-    :reading => tab.click(css("li:first-child .open"))
+    :reading => tab.click(working_of(1))
     :trying_numbers => {
-      tab.click(css("li:last-child .open"))
+      tab.click(working_of(9))
       tab.type("Inner h", "0")
     }
     :dragging => {

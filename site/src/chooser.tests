@@ -2,6 +2,7 @@ import json
 import test_tabs { open_tab }
 import ./pupil { file_all }
 import ./session { Session }
+import ./twins
 
 // The deck from the top down.
 fn deck_of(session: Session) -> List<Card> {
@@ -58,6 +59,23 @@ test "no place in a first or a later deck favors an answer, even to someone who 
       expect differ_only_by_chance(by_pair)
     }
   }
+}
+
+// Twins are chosen first, and a scene's plain form before its other.
+test "no place in the deck favors a twin, and neither twin tends to come first" {
+  set_time_limit(2m)
+  var by_place = List.filled(9, 0), by_order = List.filled(2, 0)
+  for seed in 0..1000 {
+    deck = deck_of(Session(seed))
+    for pair in twins.pairs_in(deck) {
+      by_place[pair.one] += 1
+      by_place[pair.other] += 1
+      by_order[Int(Int(deck[pair.one].answer()) < Int(deck[pair.other].answer()))] += 1
+    }
+  }
+
+  expect by_place.sum() == 4000 and differ_only_by_chance(by_place)
+  expect differ_only_by_chance(by_order)
 }
 
 test "the page offers each hand's cards in the order that they were shuffled into" with test_tabs {

@@ -5,6 +5,7 @@ import ./assembly { Part }
 import ./card { Card, Kind }
 import ./chooser
 import ./mistakes { Mistake }
+import ./twins
 
 pub const hand_size = 9
 pub const least_pile = 2
@@ -45,6 +46,14 @@ fn will_do(cards: [Card], suspects: [Mistake]) -> Bool {
     and separates(cards, suspects)
     and trips_every_mistake(cards)
     and is_varied(cards)
+    and has_twins(cards)
+}
+
+// Two pairs that differ in different ways, and no other repeated title.
+fn has_twins(cards: [Card]) -> Bool {
+  [first, second] = twins.pairs_in(cards) else return false
+  first.difference.way() != second.difference.way()
+    and Set.of(cards.map(card => card.title)).size == hand_size - 2
 }
 
 fn trips_every_mistake(cards: [Card]) -> Bool {

@@ -20,12 +20,12 @@ test "there's a hand for any three suspects, and it's found long before the deal
   }
 }
 
-test "a hand has nine different scenes, of every kind, and two or more for each pile" (
+test "a hand has seven different scenes, of every kind, and two or more for each pile" (
   seed: Int,
   ranking: List<Mistake>,
 ) {
   cards = deal(seed, ranking)
-  expect Set.of(cards.map(card => card.title)).size == 9
+  expect Set.of(cards.map(card => card.title)).size == 7 and cards.size == 9
   expect Set.of(cards.map(card => card.kind)).size == 3
   for part in Part.all { expect cards.count(card => card.answer() == part) >= 2 }
 }
@@ -54,4 +54,69 @@ test "a student who follows one mistake has just that one named by their second 
 
 fn sort_by_rule(cards: [Card], mistake: Mistake) -> List<Placement> {
   cards.map(card => Placement { card, pile: mistake.pick(card) })
+}
+
+// Everything that's printed on a card, a feature at a time, with the way in which twins may differ
+// there.
+fn features(card: Card) -> List<(Text, Text)> {
+  (inner, outer) = (card.assembly.inner, card.assembly.outer)
+  bore = if card.assembly.shape is :pipe(mm) { "{mm}" } else { "" }
+  var found: List<(Text, Text)> = [
+    ("none", "{card.kind.name} {bore} {inner.celsius} {outer.celsius} {card.assembly.layers.size}"),
+    ("fluid", "{inner.medium.label} {inner.h}"),
+    ("fluid", "{outer.medium.label} {outer.h}"),
+  ]
+  for layer in card.assembly.layers {
+    found.push(("thickness", "{layer.mm}"))
+    found.push(("material", "{layer.material.label} {layer.k}"))
+  }
+
+  found
+}
+
+fn ways_between(one: Card, other: Card) -> List<Text> {
+  var ways = List<Text>()
+  for at, (way, printed) in features(one) {
+    if features(other).get(at)?.1 != printed { ways.push(way) }
+  }
+
+  ways
+}
+
+// This goes by what's printed, and shares nothing with twins.stet.
+test "200 first hands each have two pairs of twins, of many titles and every way, and seldom side by side" {
+  set_time_limit(2m)
+  var titles = Set<Text>(), all_ways = Set<Text>(), side_by_side = 0
+  for seed in 0..200 {
+    cards = deal(seed, Mistake.all)
+    expect Set.of(cards.map(card => card.title)).size == 7
+    var ways = List<Text>()
+    for later, card in cards {
+      for at, twin in cards[..later] {
+        if twin.title != card.title { continue }
+        changed = ways_between(card, twin)
+        expect changed.size == 1 and twin.answer() != card.answer()
+        ways.push(changed[0])
+        all_ways.add(changed[0])
+        titles.add(card.title)
+        if later == at + 1 { side_by_side += 1 }
+      }
+    }
+
+    expect ways.size == 2 and ways[0] != ways[1]
+  }
+
+  expect titles.size >= 12 and all_ways == Set.of<Text>(["thickness", "material", "fluid"])
+
+  // A fair shuffle puts two pairs in nine side by side, which is 89 of these 400.
+  expect 60 <= side_by_side <= 120
+}
+
+test "a student who follows one mistake has it named alone in at least 180 of 200 first hands" {
+  set_time_limit(2m)
+  hands = List.filled_by(200, seed => deal(seed, Mistake.all))
+  for mistake in Mistake.all {
+    expect hands.count(cards => diagnosis.diagnose(sort_by_rule(cards, mistake)) == [mistake])
+      >= 180
+  }
 }

@@ -1,6 +1,7 @@
 import test_tabs { css }
 import ./dealer
 import ./mistakes { Mistake }
+import ./pupil { working_of }
 import ./samples { card_for, furnace_door }
 import ./staged
 
@@ -30,7 +31,7 @@ test "every screen that speaks of radiation says that it's left out, whatever th
   var screens: List<Text> = [staged.open_deck(cards).screen()]
   tab = staged.open_marked(cards.map(card => (card, mistake.pick(card))))
   screens.push(tab.screen())
-  for button in ["See the working for {cards[0].title}", "Progress", "Formulas"] {
+  for button in [working_of(1), css("[aria-label=Progress]"), css("[aria-label=Formulas]")] {
     tab.click(button)
     screens.push(tab.screen())
     tab.click("Close")

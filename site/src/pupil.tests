@@ -60,8 +60,9 @@ pub fn Printed.drops(self) -> List<F64> {
 // Finds the card on the screen by its title and its numbers, since twins share a title.
 pub fn Printed.selector(self, tab: BrowserTab) -> Text {
   face = ".face[aria-label^=\"{@title}\"]"
-  List.filled_by(9, at => "li:nth-child({at + 1}) > {face}")
-    .first_where(it => tab.texts(css("{it} .givens p")) == @lines[2..])
+  List
+      .filled_by(9, at => "li:nth-child({at + 1}) > {face}")
+      .first_where(it => tab.texts(css("{it} .givens p")) == @lines[2..])
     else panic("no card on the screen has those numbers")
 }
 
@@ -85,4 +86,23 @@ pub fn file_all(tab: BrowserTab, choose: fn(Printed) -> Int) -> ignorable List<P
   }
 
   cards
+}
+
+// The button on the marked card that has this number.
+pub fn working_of(number: Int) -> Text { css("#card-{number} .open") }
+
+// Twins with a wrong card, then wrong cards, right cards and twins that are both right. Otherwise
+// they're as they were dealt, except that a wrong twin comes before a right one.
+pub fn in_review_order(dealt: [Printed], is_right: fn(Printed) -> Bool) -> List<Printed> {
+  dealt.sorted_by(card => {
+    alike = dealt.filter(it => it.title == card.title)
+    rank = match (alike.all(is_right), alike.size) {
+      (false, 2) => 0
+      (false, _) => 1
+      (true, 1) => 2
+      (true, _) => 3
+    }
+
+    (rank, dealt.find(alike[0]) else panic("it was dealt"), is_right(card))
+  })
 }

@@ -53,7 +53,7 @@ view MarkedCard(number: Int, placement: Placement, difference: Difference? = non
   card = placement.card
   name = "{card.title}{difference.map(it => ", with {twin_note.feature(card, it)}") else ""}"
 
-  <li class="marked" style.animation-delay="{(number - 1) * 70}ms">
+  <li class="marked" id="card-{number}" style.animation-delay="{(number - 1) * 70}ms">
     <CardFace card={card} name={name} class={if placement.is_right() { "right" } else { "wrong" }}>
       <span class="card-number">"{number}"</span>
       <p class="mark">

@@ -1,5 +1,5 @@
 import test_tabs { BrowserTab, css, open_tab }
-import ./pupil { Printed, file_all, numbers_at, titles_in }
+import ./pupil { Printed, file_all, in_review_order, numbers_at, titles_in }
 import ./samples { card_for, glass_capillary, hot_water_pipe, house_wall, pane, tent, vault_door }
 import ./staged
 
@@ -67,12 +67,13 @@ test "a hand is marked only when it's all filed, and then can't be changed" {
     and not tab.is_visible("Move {cards[3].title}, card 4")
 }
 
-test "the wrong cards come first, and each says how far out it was" {
+test "the wrong cards come first, with their twins, and each says how far out it was" {
   tab = open_tab("/")
-  wrong = file_all(tab, _ => 1).filter(card => card.right_pile() != 1)
+  shown = in_review_order(file_all(tab, _ => 1), card => card.right_pile() == 1)
+  wrong = shown.filter(card => card.right_pile() != 1)
   tab.click("Mark my sort")
   expect titles_in(tab, ".wrong") == wrong.map(card => card.title)
-  expect titles_in(tab, ".review")[..wrong.size] == titles_in(tab, ".wrong")
+  expect titles_in(tab, ".review") == shown.map(card => card.title)
   for card in wrong {
     side = if card.right_pile() == 0 { "inner" } else { "outer" }
     times = by_hand(card.resistances()[card.right_pile()] / card.resistances()[1])

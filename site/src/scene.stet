@@ -15,8 +15,8 @@ pub type Twist =
   | outer_fluid(Medium)
 
 pub table Twist.way(self) -> twins.Way {
-  :thickness(_) => :thickness
-  :material(_, _) => :material
+  :thickness(_)                      => :thickness
+  :material(_, _)                    => :material
   :inner_fluid(_) or :outer_fluid(_) => :fluid
 }
 
@@ -40,7 +40,8 @@ pub fn Scene.draw(self, edit rng: Rng) -> Card? {
   Card.of(@title, @kind, assembly)
 }
 
-// Returns none if the scene has no twist, or if these numbers don't make two different, clear answers.
+// Returns none if the scene has no twist, or if these numbers don't make two different, clear
+// answers.
 pub fn Scene.draw_twins(self, edit rng: Rng) -> (Card, Card)? {
   twist = try @twist
   assembly = @draw_assembly(edit rng)
@@ -67,7 +68,7 @@ fn Scene.draw_assembly(self, edit rng: Rng) -> Assembly {
   Assembly { shape, inner, layers, outer }
 }
 
-fn Scene.twisted(self, assembly: Assembly, twist: Twist, edit rng: Rng) -> Assembly {
+fn Scene.twisted(self, take assembly: Assembly, twist: Twist, edit rng: Rng) -> Assembly {
   var inner = assembly.inner, layers = assembly.layers, outer = assembly.outer
   match twist {
     :thickness(at) => layers[at].mm = draw_number(edit rng, @layers[at].1, @layers[at].2)

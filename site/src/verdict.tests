@@ -1,7 +1,7 @@
 import test_tabs { BrowserTab, css, open_tab }
 import ./assembly { Assembly, Part }
 import ./dealer
-import ./pupil { file_all }
+import ./pupil { file_all, in_review_order }
 import ./samples { card_for, house_wall, tent, vault_door }
 import ./staged
 
@@ -31,7 +31,7 @@ test "sorting by thickness is diagnosed, with the evidence for it" {
   tab = open_tab("/")
   dealt = file_all(tab, card => card.pile_by_thickness())
   tab.click("Mark my sort")
-  cards = dealt.sorted_by(card => card.pile_by_thickness() == card.right_pile())
+  cards = in_review_order(dealt, card => card.pile_by_thickness() == card.right_pile())
   right = cards.count(card => card.pile_by_thickness() == card.right_pile())
   expect mentioned(tab) == [:thickest] and tab.is_visible("You sorted as if")
   expect tab.texts(css(".score")) == ["{right} of 9 right"]
