@@ -22,9 +22,9 @@ data Pair { one: Int, other: Int, worth: F64 }
 
 fn Candidate.separates(self, pair: Pair) -> Bool { @picks[pair.one] != @picks[pair.other] }
 
-pub fn propose(edit rng: Rng, suspects: [Mistake], recent: [Text]) -> List<Card> {
+pub fn propose(edit rng: Rng, suspects: [Mistake], open: [Mistake], recent: [Text]) -> List<Card> {
   var waiting_twins = draw_twins(edit rng, recent).map(candidate_for)
-  var candidates = draw_candidates(edit rng), pairs = rule_pairs(suspects)
+  var candidates = draw_candidates(edit rng), pairs = rule_pairs(suspects, open)
   var room = draw_pile_sizes(edit rng), chosen = List<Card>()
   loop {
     best = if waiting_twins.pop() is some(twin) {
@@ -91,7 +91,7 @@ fn candidate_for(card: Card) -> Candidate {
 }
 
 // The unlikely mistakes keep a little weight, so that a new one can still come to light.
-fn rule_pairs(suspects: [Mistake]) -> List<Pair> {
+fn rule_pairs(suspects: [Mistake], open: [Mistake]) -> List<Pair> {
   (likely, unlikely) = (3.0, 1.0)
   weights = Mistake.all.map(it => if suspects.has(it) { likely } else { unlikely }) + [likely]
   var pairs = List<Pair>()
@@ -101,6 +101,8 @@ fn rule_pairs(suspects: [Mistake]) -> List<Pair> {
     }
   }
 
+  // An open mistake has to be told from the correct rule, however unlikely it has become.
+  for mistake in Mistake.all.filter(it => open.has(it)) { pairs.push(Pair { one: Mistake.all.size, other: Int(mistake), worth: 30.0 }) }
   pairs
 }
 

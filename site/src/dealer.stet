@@ -13,7 +13,13 @@ const suspect_count = 3
 const max_tries = 2000
 
 // `ranking` has the likeliest mistake first. The scenes in `recent` are avoided where possible.
-pub fn deal(seed: Int, ranking: [Mistake], recent: [Text] = []) -> List<Card> {
+// Each mistake in `open` is tested by at least two cards.
+pub fn deal(
+  seed: Int,
+  ranking: [Mistake],
+  recent: [Text] = [],
+  open: [Mistake] = [],
+) -> List<Card> {
   spec likeliest = ranking[..min(3, ranking.size)]
   claim result.size == 9
   claim every mistake in likeliest {
@@ -34,17 +40,18 @@ pub fn deal(seed: Int, ranking: [Mistake], recent: [Text] = []) -> List<Card> {
   suspects = ranking[..min(suspect_count, ranking.size)]
   var rng = random.new(seed)
   for _ in 0..max_tries {
-    cards = chooser.propose(edit rng, suspects, recent)
-    if will_do(cards, suspects) { return cards }
+    cards = chooser.propose(edit rng, suspects, open, recent)
+    if will_do(cards, suspects, open) { return cards }
   }
 
   panic("no hand tells these mistakes apart")
 }
 
-fn will_do(cards: [Card], suspects: [Mistake]) -> Bool {
+fn will_do(cards: [Card], suspects: [Mistake], open: [Mistake]) -> Bool {
   cards.size == hand_size
     and separates(cards, suspects)
     and trips_every_mistake(cards)
+    and open.all(mistake => cards.count(card => mistake.is_tested_by(card)) >= 2)
     and is_varied(cards)
     and has_twins(cards)
 }

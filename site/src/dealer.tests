@@ -2,16 +2,17 @@ import ./catalog
 import ./diagnosis
 import ./hand { Placement }
 
-test "there's a hand for any three suspects, and it's found long before the dealer gives up" {
+test "there's a hand for any three suspects, even with every mistake open, and it's found long before the dealer gives up" {
   set_time_limit(2m)
   var rng = random.new(7)
+  open = Mistake.all[..each(0, 7)]
   for third in 0..Mistake.all.size {
     for second in 0..third {
       for first in 0..second {
         suspects = [Mistake.all[first], Mistake.all[second], Mistake.all[third]]
         var found = 0
         for _ in 0..60 {
-          if will_do(chooser.propose(edit rng, suspects, []), suspects) { found += 1 }
+          if will_do(chooser.propose(edit rng, suspects, open, []), suspects, open) { found += 1 }
         }
 
         expect found >= 6
@@ -118,5 +119,35 @@ test "a student who follows one mistake has it named alone in at least 180 of 20
   for mistake in Mistake.all {
     expect hands.count(cards => diagnosis.diagnose(sort_by_rule(cards, mistake)) == [mistake])
       >= 180
+  }
+}
+
+test "at least two cards test each open mistake, however unlikely it is" (
+  seed: Int,
+  ranking: List<Mistake>,
+  open: List<Mistake>,
+) {
+  set_time_limit(2m)
+  cards = deal(seed, ranking, open: open)
+  for mistake in open {
+    expect cards.count(card => mistake.pick(card) != card.answer()) >= 2
+  }
+}
+
+test "a mistake that's listed as open many times doesn't crowd out the others" {
+  expect deal(0, [:flat_pipe], open: List.filled(93, Mistake.insulator)).size == 9
+}
+
+// Only narrow pipes test the mistake about pipes, so it's hardest when they've just been seen.
+test "with all seven open, a hand is dealt whichever three are likeliest, and whatever was just seen" {
+  set_time_limit(2m)
+  pipes = catalog.scenes.filter(scene => scene.kind == :pipe).map(scene => scene.title)
+  for seed, first in Mistake.all {
+    for second in Mistake.all[..seed] {
+      for third in Mistake.all[..Int(second)] {
+        cards = deal(seed, [first, second, third], recent: pipes, open: Mistake.all)
+        expect Mistake.all.all(it => cards.count(card => it.pick(card) != card.answer()) >= 2)
+      }
+    }
   }
 }
