@@ -7,6 +7,7 @@ import ./dealer
 import ./diagnosis
 import ./hand { Hand }
 import ./mistakes { Mistake }
+import ./standing { Standing }
 
 pub data Outcome { right: Size, named: List<Mistake>, is_hint: Bool = false }
 
@@ -18,15 +19,37 @@ pub type Session {
   // The ranking that this hand was dealt for, with the likeliest mistake first.
   ranking: List<Mistake>,
   earlier: List<Outcome> = [],
+  // Where the student stood when this hand was dealt.
+  before: Standing = Standing(),
+  // This is false for a hand that was dealt before there was a finish.
+  pub readonly hand_counts: Bool = true,
 }
   claim every method { keeps_marks(old self, self) }
 
-pub Session is Json { is_saved = true }
+// A page from before there was a finish would drop it in saving. The version makes such a page,
+// which may still be open in a tab, leave the session alone.
+pub Session is Json {
+  is_saved = true
+  version = 2
+  fn upgrade(take old: SessionV1) -> Session {
+    before = Standing().opening(old.earlier.flat_map(outcome => outcome.named))
+    Session {
+      hand: old.hand,
+      ranking: old.ranking,
+      earlier: old.earlier,
+      before,
+      hand_counts: false,
+    }
+  }
+}
+
+data SessionV1 { hand: Hand, ranking: List<Mistake>, earlier: List<Outcome> = [] }
+pub SessionV1 is Json
 
 pub fn Session.new(seed: Int) -> Session {
   claim trips_every_mistake(result.hand)
 
-  Session { hand: deal_hand(seed, Mistake.all, []), ranking: Mistake.all }
+  Session { hand: deal_hand(seed, Mistake.all, [], []), ranking: Mistake.all }
 }
 
 pub fn Session.hand_number(self) -> Int { @earlier.size + 1 }
@@ -41,6 +64,14 @@ pub fn Session.outcomes(self) -> List<Outcome> {
   var outcomes = @earlier
   if @hand.is_marked { outcomes.push(outcome_of(@hand)) }
   outcomes
+}
+
+// A marked hand's effect is worked out, and not saved until the next is dealt, so it can't be added
+// twice.
+pub fn Session.standing(self) -> Standing {
+  if not @hand.is_marked { return @before }
+  if not @hand_counts { return @before.opening(diagnosis.diagnose(@hand.placements)) }
+  @before.after(@hand.placements, @hand_number(), @outcomes().sum(outcome => outcome.right))
 }
 
 // A tab that was asleep may have `seen` a hand that another tab has since changed. A press there
@@ -94,12 +125,14 @@ fn Session.deal_next(edit self, seed: Int) {
 
   if not @hand.is_marked { return }
   recent = @hand.placements.map(placement => placement.card.title)
+  @before = @standing()
   @earlier = @outcomes()
   @ranking = diagnosis.rank(@hand.placements, @ranking)
-  @hand = deal_hand(seed, @ranking, recent)
+  @hand = deal_hand(seed, @ranking, recent, @before.open_mistakes())
+  @hand_counts = true
 }
 
-fn deal_hand(seed: Int, ranking: [Mistake], recent: [Text]) -> Hand {
+fn deal_hand(seed: Int, ranking: [Mistake], recent: [Text], open: [Mistake]) -> Hand {
   require ranking.size >= 3
   claim not result.is_marked and separates(result, ranking[..3])
   claim misleads(result, ranking[0]) and trips_every_mistake(result)
@@ -107,7 +140,7 @@ fn deal_hand(seed: Int, ranking: [Mistake], recent: [Text]) -> Hand {
   // Nothing reorders the cards once they're shuffled, so a card's place can't give its answer away.
   claim any random.Rng.shuffle<Card>(_, shuffled) returned _ { cards_of(result) == shuffled }
 
-  Hand(dealer.deal(seed, ranking, recent: recent))
+  Hand(dealer.deal(seed, ranking, recent: recent, open: open))
 }
 
 fn outcome_of(hand: Hand) -> Outcome {

@@ -1,4 +1,6 @@
+import ./hand { Placement }
 import ./samples { card_for, house_wall, tent }
+import ./standing { Finish, Status }
 
 fn play(edit session: Session, mistake: Mistake) {
   for index, placement in copy session.hand.placements {
@@ -44,7 +46,8 @@ test "earlier hands break ties in what's dealt next" {
   ranking: List<Mistake> = [
     :highest_h, :thickest, :insulator, :only_solids, :hot_side, :flat_pipe, :lowest_h,
   ]
-  expect session.ranking == ranking and session.hand == Hand(dealer.deal(2, ranking))
+  expect session.ranking == ranking
+    and session.hand == Hand(dealer.deal(2, ranking, open: session.standing().open_mistakes()))
 }
 
 fn titles(session: Session) -> List<Text> { session.hand.placements.map(it => it.card.title) }
@@ -67,4 +70,132 @@ test "a student who treats pipes as walls doesn't get their first hand all right
     play(edit session, :flat_pipe)
     expect session.outcomes()[0].right < 9
   }
+}
+
+// Files and marks the hand by the moves that the page makes.
+fn sort(edit session: Session, choose: fn(Card) -> Part) {
+  for index, placement in copy session.hand.placements {
+    expect session.apply(:file(index, choose(placement.card), none), copy session)
+  }
+
+  expect session.apply(:mark, copy session)
+}
+
+test "a student who follows any one mistake for 30 hands never finishes" {
+  set_time_limit(2m)
+  mistake = Mistake.all[each(0..Mistake.all.size)]
+  var session = Session(Int(mistake))
+  for seed in 100..130 {
+    sort(edit session, card => mistake.pick(card))
+    expect session.standing().finish is none and session.standing().status(mistake) == :open(0)
+    session.deal_next(seed)
+  }
+}
+
+test "a student who files twins alike, and the rest right, has 7 right at most and never finishes" {
+  set_time_limit(2m)
+  var session = Session(1)
+  for seed in 100..130 {
+    cards = session.hand.placements.map(it => it.card)
+    sort(edit session, card => (cards.first_where(it => it.title == card.title) else card).answer())
+    expect session.outcomes().last()?.right == 7 and session.standing().finish is none
+    session.deal_next(seed)
+  }
+}
+
+test "two perfect hands finish, even with all seven mistakes open" {
+  set_time_limit(2m)
+  for seed in 0..20 {
+    var session = Session(seed)
+    session.before = Standing().opening(Mistake.all)
+    play(edit session, Mistake.all[seed % 7])
+    for next in 1..=2 {
+      expect session.standing().finish is none
+      session.deal_next(seed + 100 * next)
+      sort(edit session, card => card.answer())
+    }
+
+    expect session.standing().finish?.hands == 3 and session.standing().finish?.overcome.size == 7
+  }
+}
+
+// The ticket's rules again, from the whole history of sorts, looking back from the latest.
+fn plain_status(mistake: Mistake, sorts: [List<Placement>]) -> Status? {
+  named_at = try sorts.find_last_where(sort => diagnosis.diagnose(sort).has(mistake))
+  var count = 0
+  for at in named_at + 1..sorts.size {
+    traps = sorts[at].filter(it => mistake.pick(it.card) != it.card.answer())
+    expect traps.size >= 2
+    count += traps.count(it => it.pile == it.card.answer())
+    if traps.any(it => it.pile == mistake.pick(it.card)) { count = 0 }
+    if count >= 4 { return :overcome(at + 1) }
+  }
+
+  :open(count)
+}
+
+fn plain_finish(sorts: [List<Placement>]) -> Finish? {
+  scores = sorts.map(sort => sort.count(it => it.pile == it.card.answer()))
+  for hands in 2..=sorts.size {
+    named = Mistake.all.filter(it => plain_status(it, sorts[..hands]) is not none)
+    is_clear = named.all(it => plain_status(it, sorts[..hands]) is some(:overcome(_)))
+    if is_clear and scores[hands - 2] >= 8 and scores[hands - 1] >= 8 {
+      return Finish { hands, right: scores[..hands].sum(), overcome: named }
+    }
+  }
+
+  none
+}
+
+test "students who slip, relapse and reload stand where the plain rules put them" {
+  set_time_limit(3m)
+  var finished = 0, reopened = 0
+  for student in 0..40 {
+    var rng = random.new(student), session = Session(student), sorts = List<List<Placement>>()
+    for _ in 0..12 {
+      habit = Mistake.all[(student + rng.below(2)) % 7]
+      (lapses, slips) = ([0.0, 0.0, 0.3, 1.0][rng.below(4)], [0.0, 0.1, 0.3][rng.below(3)])
+      was = session.standing()
+      sort(edit session, card => {
+        if rng.chance(slips) { return Part.all[rng.below(3)] }
+        if rng.chance(lapses) { habit.pick(card) } else { card.answer() }
+      })
+
+      sorts.push(session.hand.placements)
+      session = json.decode_saved<Session>(json.encode(session))
+      now = session.standing()
+      for mistake in Mistake.all { expect now.status(mistake) == plain_status(mistake, sorts) }
+      expect now.finish == plain_finish(sorts)
+      if was.status(habit) is some(:overcome(_)) and now.is_open(habit) { reopened += 1 }
+      session.deal_next(rng.below(1_000_000))
+      expect session.standing() == now
+    }
+
+    if session.standing().finish is not none { finished += 1 }
+  }
+
+  expect 10 <= finished < 40 and reopened >= 5
+}
+
+// The page wrote this before there was a finish, with hand 3 half filed.
+const before_finish: Str = embed "before_finish.json"
+
+test "an old hand opens what it names, even if it's marked after the change, and does no more" {
+  var session = json.decode_saved<Session>(before_finish)
+  expect session.standing().ever_named() == [:only_solids]
+  sort(edit session, card => Mistake.thickest.pick(card))
+  expect session.standing().open_mistakes() == [:thickest, :only_solids]
+  expect session.standing().status(:only_solids) == :open(0)
+  session = json.decode_saved<Session>(json.encode(session))
+  expect not session.hand_counts
+  session.deal_next(1)
+  expect session.hand_counts and session.standing().open_mistakes() == [:thickest, :only_solids]
+}
+
+data AsItWasSaved { hand: Hand, ranking: List<Mistake>, earlier: List<Outcome> = [] }
+AsItWasSaved is Json { is_saved = true }
+
+test "a page from before there was a finish can't read a session, so it can't drop the finish" {
+  expect json.decode_saved<AsItWasSaved>(before_finish).earlier.size == 2
+  expect json.decode_saved<AsItWasSaved>(json.encode(Session(1))) fails _
 }

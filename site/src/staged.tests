@@ -6,7 +6,8 @@ import ./card { Card }
 import ./hand { Hand }
 import ./mistakes { Mistake }
 
-// Only session.stet can build a Session, but this is saved in the same way.
+// Only session.stet can build a Session, but this is saved in the same way. Having no version,
+// it's a session from before there was a finish.
 data Staged { hand: Hand, ranking: List<Mistake> }
 Staged is Json { is_saved = true }
 
