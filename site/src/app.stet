@@ -8,6 +8,7 @@ import ./board { Board }
 import ./groups
 import ./help { Help }
 import ./keys
+import ./outlook { Outlook }
 import ./progress { Progress }
 import ./review { Review }
 import ./start_over { StartOver }
@@ -94,6 +95,7 @@ view Feedback() {
   shown = groups.wrong_first(study.hand.placements)
 
   <Verdict placements={shown.flat_map(group => group.placements)}/>
+  <Outlook/>
   <Review groups={shown}/>
   <button class="onward" on.click={study.deal_next()}>
     "On to hand {study.current.hand_number() + 1}"

@@ -3,6 +3,7 @@ import fields
 import extra/data_table
 import ./dealer { hand_size }
 import ./lessons
+import ./mistake_list { MistakeList }
 import ./session { Outcome }
 import ./start_over { StartOver }
 import ./study
@@ -36,6 +37,7 @@ pub view Progress(on.close) {
         "Once you've had a hand marked, its score and its diagnosis will be here."
       </p>
     } else {
+      <div class="summary"><MistakeList standing={study.standing}/></div>
       <Hands rows={newest_first(@outcomes)}/>
       <footer>
         <p>"{@outcomes.sum(it => it.right)} of {@outcomes.size * hand_size} cards right in all"</p>

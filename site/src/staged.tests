@@ -3,7 +3,7 @@ import json { Json }
 import test_tabs { BrowserTab, open_tab }
 import ./assembly { Part }
 import ./card { Card }
-import ./hand { Hand }
+import ./hand { Hand, Placement }
 import ./mistakes { Mistake }
 
 // Only session.stet can build a Session, but this is saved in the same way. Having no version,
@@ -28,4 +28,19 @@ pub fn open_marked(sort: [(Card, Part)]) -> BrowserTab {
   tab = open_saved(saved_session(hand))
   tab.click("Mark my sort")
   tab
+}
+
+// Swaps the hand that's been dealt for this sort, leaving the rest of the session, and marks it.
+pub fn mark_next(tab: BrowserTab, sort: [Placement]) {
+  if tab.is_visible("Deal the next hand") { tab.click("Deal the next hand") }
+  var hand = Hand(sort.map(placement => placement.card))
+  for index, placement in sort { hand.file(index, placement.pile) }
+  saved = tab.stored(:local, "session") else panic("nothing was saved")
+  tab.store(:local, "session", saved.replace(hand_in(saved), hand_in(saved_session(hand))))
+  tab.click("Mark my sort")
+}
+
+fn hand_in(session: Str) -> Text {
+  rest = session.cut_text(`"hand":`).1 else panic("a session has a hand")
+  rest.cut_text(`,"ranking":`).0
 }

@@ -14,6 +14,7 @@ pub live is_unreadable = @saved.is_unreadable and not @saved.has_failed
 
 pub live current = @saved.value
 pub live hand = @current.hand
+pub live standing = @current.standing()
 pub live deck = @hand.cards_in(none)
 
 // Two hands can have the same number, as after a fresh start, so a hand is known by its cards.
