@@ -24,11 +24,13 @@ main { padding: 1.5rem var(--margin) 3rem; outline: none }
 .question { display: grid; grid-template-columns: 1fr auto; gap: 0.3rem 2rem; margin-bottom: 1.4rem }
 .question h2 { grid-column: 1 / -1; font-size: clamp(1.4rem, 4vw, 2.2rem) }
 .question p { max-width: 42rem; color: var(--muted-foreground) }
-.units { display: grid; align-content: end; font-size: 0.83rem; text-align: right }
+.question .goal { grid-column: 1; display: flex; gap: 0.45rem; max-width: none; color: var(--foreground); font-weight: 600 }
+.goal :global(svg) { flex: none; width: 1.1em; height: 1.5em; color: var(--layers) }
+.units { grid-area: 2 / 2 / 4; display: grid; align-content: end; font-size: 0.83rem; text-align: right }
 .units i { color: var(--foreground); font-weight: 600 }
 
 @media (max-width: 46rem) {
   main { padding-top: 1rem }
   .question { grid-template-columns: 1fr; margin-bottom: 1rem; font-size: 0.88rem }
-  .units { text-align: left }
+  .units { grid-area: auto; text-align: left }
 }

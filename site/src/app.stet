@@ -11,6 +11,7 @@ import ./keys
 import ./outlook { Outlook }
 import ./progress { Progress }
 import ./review { Review }
+import ./standing { pass_mark }
 import ./start_over { StartOver }
 import ./study
 import ./textures { Patterns }
@@ -108,6 +109,14 @@ view Question() {
     <p>
       "Heat has to cross a surface, then the solid layers, then another surface. File each card "
       "under the one that holds it back most, and find out what rule you've really been using."
+    </p>
+    <p class="goal">
+      if study.standing.finish is some(finish) {
+        <Icon name={icons.award}/>"You finished in {finish.hands} hands, so these are for practice."
+      } else {
+        <Icon name={icons.flag}/>
+        "To finish, get at least {pass_mark} right in two hands in a row, and overcome any mistakes that the page finds."
+      }
     </p>
     <p class="units">
       <span><i>"h"</i> " is a surface coefficient, in W/m²·K. "</span>

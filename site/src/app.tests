@@ -76,6 +76,8 @@ test "a double click on Mark doesn't skip the feedback" {
   tab = open_tab("/")
   tab.resize(390, 800)
   file_all(tab, card => (card.right_pile() + 1) % 3)
+  tab.scroll_by(css("html"), 0.0, tab.bounding_box(css(".goal")).height)
+  wait(1s)
   mark = tab.bounding_box("Mark my sort")
   tab.point_at("Mark my sort", 60.0, 42.0)
   tab.double_click("Mark my sort")

@@ -5,7 +5,7 @@ import ./staged { mark_next }
 with test_tabs
 
 // The list in the feedback, once it's been seen that Progress has the same.
-pub fn listed(tab: BrowserTab) -> List<Text> {
+fn listed(tab: BrowserTab) -> List<Text> {
   rows = tab.texts(css(".outlook .mistake-list li"))
   tab.click("Progress")
   expect tab.texts(css("dialog .mistake-list li")) == rows

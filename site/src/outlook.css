@@ -7,3 +7,7 @@
   border: 1px solid var(--rule);
   border-radius: 16px;
 }
+
+.needs { display: grid; align-content: start; gap: 0.5rem; font-size: 1rem }
+h2 { display: flex; align-items: center; gap: 0.5rem; font-size: 1.35rem }
+h2 :global(svg) { flex: none; color: var(--layers) }
