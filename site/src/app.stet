@@ -5,6 +5,7 @@ import widgets/shortcuts
 import widgets/toasts
 import widgets/tooltips
 import ./board { Board }
+import ./certificate { Certificate }
 import ./groups
 import ./help { Help }
 import ./keys
@@ -95,6 +96,9 @@ view Unreadable() {
 view Feedback() {
   shown = groups.wrong_first(study.hand.placements)
 
+  if study.standing.finish is some(finish) and finish.hands == study.current.hand_number() {
+    <Certificate finish={finish} is_new/>
+  }
   <Verdict placements={shown.flat_map(group => group.placements)}/>
   <Outlook/>
   <Review groups={shown}/>

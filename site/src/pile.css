@@ -2,7 +2,7 @@
   position: relative;
   display: flex;
   flex-direction: column;
-  min-height: max(29rem, 100dvh - 15.5rem);
+  min-height: max(29rem, 100dvh - 17.3rem);
   padding: 0 0.6rem 0.6rem;
   border-top: 4px solid var(--part);
   border-radius: 4px 4px 14px 14px;

@@ -1,6 +1,7 @@
 // How each marked hand went.
 import fields
 import extra/data_table
+import ./certificate { Certificate }
 import ./dealer { hand_size }
 import ./lessons
 import ./mistake_list { MistakeList }
@@ -37,7 +38,10 @@ pub view Progress(on.close) {
         "Once you've had a hand marked, its score and its diagnosis will be here."
       </p>
     } else {
-      <div class="summary"><MistakeList standing={study.standing}/></div>
+      <div class="summary">
+        if study.standing.finish is some(finish) { <Certificate finish={finish}/> }
+        <MistakeList standing={study.standing}/>
+      </div>
       <Hands rows={newest_first(@outcomes)}/>
       <footer>
         <p>"{@outcomes.sum(it => it.right)} of {@outcomes.size * hand_size} cards right in all"</p>

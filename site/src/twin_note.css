@@ -2,3 +2,4 @@
 .way { font: 600 1.45rem/1.2 var(--font-heading) }
 .effect { max-width: 44rem; font-size: 1rem; line-height: 1.6 }
 b { color: var(--part); font-weight: 600 }
+mark { display: inline-block; line-height: 1.3 }
