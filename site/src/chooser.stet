@@ -23,6 +23,8 @@ data Pair { one: Int, other: Int, worth: F64 }
 fn Candidate.separates(self, pair: Pair) -> Bool { @picks[pair.one] != @picks[pair.other] }
 
 pub fn propose(edit rng: Rng, suspects: [Mistake], open: [Mistake], recent: [Text]) -> List<Card> {
+  claim any random.Rng.shuffle<Card>(_, shuffled) returned _ { result == shuffled }
+
   var waiting_twins = draw_twins(edit rng, recent).map(candidate_for)
   var candidates = draw_candidates(edit rng), pairs = rule_pairs(suspects, open)
   var room = draw_pile_sizes(edit rng), chosen = List<Card>()
@@ -102,7 +104,10 @@ fn rule_pairs(suspects: [Mistake], open: [Mistake]) -> List<Pair> {
   }
 
   // An open mistake has to be told from the correct rule, however unlikely it has become.
-  for mistake in Mistake.all.filter(it => open.has(it)) { pairs.push(Pair { one: Mistake.all.size, other: Int(mistake), worth: 30.0 }) }
+  for mistake in Mistake.all.filter(it => open.has(it)) {
+    pairs.push(Pair { one: Mistake.all.size, other: Int(mistake), worth: 30.0 })
+  }
+
   pairs
 }
 

@@ -37,6 +37,13 @@ pub fn deal(
     result.count(card => mistake.pick(card) != card.answer()) >= 1
   }
 
+  claim every mistake in open {
+    result.count(card => mistake.pick(card) != card.answer()) >= 2
+  }
+
+  claim has_two_pairs(result)
+  claim any random.Rng.shuffle<Card>(_, shuffled) returned _ { result == shuffled }
+
   suspects = ranking[..min(suspect_count, ranking.size)]
   var rng = random.new(seed)
   for _ in 0..max_tries {
@@ -58,8 +65,11 @@ fn will_do(cards: [Card], suspects: [Mistake], open: [Mistake]) -> Bool {
 
 // Two pairs that differ in different ways, and no other repeated title.
 fn has_twins(cards: [Card]) -> Bool {
+  claim if result { has_two_pairs(cards) }
+
   [first, second] = twins.pairs_in(cards) else return false
   first.difference.way() != second.difference.way()
+    and cards[first.one].title != cards[second.one].title
     and Set.of(cards.map(card => card.title)).size == hand_size - 2
 }
 
@@ -85,4 +95,16 @@ fn separates(cards: [Card], suspects: [Mistake]) -> Bool {
 fn is_varied(cards: [Card]) -> Bool {
   Kind.all.all(kind => cards.any(card => card.kind == kind))
     and Part.all.all(part => cards.count(card => card.answer() == part) >= least_pile)
+}
+
+// Seven titles, and two pairs of twins that differ in different ways.
+pub spec fn has_two_pairs(cards: [Card]) -> Bool {
+  Set.of(cards.map(card => card.title)).size == 7 and any first: twins.Pair {
+    any second: twins.Pair {
+      twins.is_pair(first, cards)
+        and twins.is_pair(second, cards)
+        and cards[first.one].title != cards[second.one].title
+        and first.difference.way() != second.difference.way()
+    }
+  }
 }

@@ -7,7 +7,7 @@ import ./dealer
 import ./diagnosis
 import ./hand { Hand }
 import ./mistakes { Mistake }
-import ./standing { Standing }
+import ./standing { Standing, Status }
 
 pub data Outcome { right: Size, named: List<Mistake>, is_hint: Bool = false }
 
@@ -47,7 +47,8 @@ data SessionV1 { hand: Hand, ranking: List<Mistake>, earlier: List<Outcome> = []
 pub SessionV1 is Json
 
 pub fn Session.new(seed: Int) -> Session {
-  claim trips_every_mistake(result.hand)
+  claim trips_every_mistake(result.hand) and is_new_deal(result)
+  claim result.before == Standing()
 
   Session { hand: deal_hand(seed, Mistake.all, [], []), ranking: Mistake.all }
 }
@@ -69,6 +70,22 @@ pub fn Session.outcomes(self) -> List<Outcome> {
 // A marked hand's effect is worked out, and not saved until the next is dealt, so it can't be added
 // twice.
 pub fn Session.standing(self) -> Standing {
+  // A hand from before there was a finish opens what it names, and does nothing else.
+  claim if @hand.is_marked and not @hand_counts {
+    not result.has_passed and result.finish == @before.finish and every mistake: Mistake {
+      is_named = diagnosis.diagnose(@hand.placements).has(mistake)
+      result.status(mistake)
+        == (if is_named { some(Status.open(0)) } else { @before.status(mistake) })
+    }
+  }
+
+  claim if @before.finish is not none { result.finish == @before.finish }
+
+  // The totals take in every hand, old or new.
+  claim if @before.finish is none and result.finish is some(finish) {
+    finish.hands == @outcomes().size and finish.right == @outcomes().sum(outcome => outcome.right)
+  }
+
   if not @hand.is_marked { return @before }
   if not @hand_counts { return @before.opening(diagnosis.diagnose(@hand.placements)) }
   @before.after(@hand.placements, @hand_number(), @outcomes().sum(outcome => outcome.right))
@@ -123,6 +140,9 @@ fn Session.deal_next(edit self, seed: Int) {
   // A perfect sort is told that no rule of thumb caught it, so each must have had its chance.
   claim if old @hand.is_marked { trips_every_mistake(@hand) }
 
+  claim identical(@standing(), (old self).standing())
+  claim if old @hand.is_marked { is_new_deal(self) }
+
   if not @hand.is_marked { return }
   recent = @hand.placements.map(placement => placement.card.title)
   @before = @standing()
@@ -136,6 +156,8 @@ fn deal_hand(seed: Int, ranking: [Mistake], recent: [Text], open: [Mistake]) -> 
   require ranking.size >= 3
   claim not result.is_marked and separates(result, ranking[..3])
   claim misleads(result, ranking[0]) and trips_every_mistake(result)
+  claim result.placements.size == 9 and dealer.has_two_pairs(cards_of(result))
+  claim every mistake in open { misleads(result, mistake) }
 
   // Nothing reorders the cards once they're shuffled, so a card's place can't give its answer away.
   claim any random.Rng.shuffle<Card>(_, shuffled) returned _ { cards_of(result) == shuffled }
@@ -157,14 +179,93 @@ fn outcome_of(hand: Hand) -> Outcome {
   }
 }
 
+// Nobody finishes on a hand that they sorted by one mistaken rule.
+pub proof fn a_mistaken_rule_never_finishes(session: Session, mistake: Mistake) {
+  require is_new_deal(session) and session.before.finish is none
+  require every it in session.hand.placements { it.pile == mistake.pick(it.card) }
+  claim session.standing().finish is none
+
+  // The rule explains all nine and gets one wrong, so it's named, and so it's open.
+  placements = session.hand.placements
+  prove diagnosis.count_explained(mistake, placements) == 9
+  prove any it in placements { not it.is_right() }
+  prove diagnosis.count_right(placements) < 9
+  prove diagnosis.diagnose(placements).has(mistake)
+}
+
+// Nobody finishes on a hand in which they filed twins alike, or on the hand after it.
+pub proof fn filing_twins_alike_never_finishes(session: Session) {
+  require is_new_deal(session) and session.before.finish is none and session.hand.is_marked
+  require every one in session.hand.placements {
+    every other in session.hand.placements {
+      if one.card.title == other.card.title { one.pile == other.pile }
+    }
+  }
+
+  claim session.standing().finish is none and not session.standing().has_passed
+}
+
+// However a student stands, two perfect new hands in a row are enough.
+pub proof fn two_perfect_hands_finish(first: Session, second: Session) {
+  require is_new_deal(first) and is_new_deal(second) and identical(second.before, first.standing())
+  require first.hand.is_marked and every it in first.hand.placements { it.is_right() }
+  require second.hand.is_marked and every it in second.hand.placements { it.is_right() }
+  claim second.standing().finish is not none
+
+  // Each hand adds at least 2 to the count of every open mistake.
+  prove every mistake: Mistake {
+    if first.standing().status(mistake) is some(:open(count)) { count >= 2 }
+  } by {
+    perfect_hand_adds_two(first, mistake)
+  }
+
+  prove every mistake: Mistake { not second.standing().is_open(mistake) } by {
+    perfect_hand_adds_two(second, mistake)
+  }
+
+  prove diagnosis.count_right(first.hand.placements) == 9
+    and diagnosis.count_right(second.hand.placements) == 9
+}
+
+proof fn perfect_hand_adds_two(session: Session, mistake: Mistake) {
+  require is_new_deal(session) and session.hand.is_marked
+  require every it in session.hand.placements { it.is_right() }
+  claim if session.standing().status(mistake) is some(:open(now)) {
+    session.before.status(mistake) is some(:open(was)) and now >= was + 2
+  }
+
+  placements = session.hand.placements
+  prove diagnosis.diagnose(placements).is_empty()
+  prove placements.count(
+    it => mistake.pick(it.card) != it.card.answer() and it.pile == it.card.answer()
+  ) == cards_of(session.hand).count(card => mistake.pick(card) != card.answer())
+}
+
 // A hand keeps its cards until it's marked, and then can only give way to the next hand. Its result
-// stays on the record.
+// stays on the record, and it counts once toward the student's standing.
 spec fn keeps_marks(was: Session, now: Session) -> Bool {
   if was.hand.is_marked {
-    now.outcomes() == was.outcomes() and (identical(now, was) or not now.hand.is_marked)
+    now.outcomes() == was.outcomes()
+      and identical(now.standing(), was.standing())
+      and (identical(now, was) or not now.hand.is_marked)
   } else {
-    now.earlier == was.earlier and cards_of(now.hand) == cards_of(was.hand)
+    now.earlier == was.earlier
+      and cards_of(now.hand) == cards_of(was.hand)
+      and identical(now.before, was.before)
+      and now.hand_counts == was.hand_counts
   }
+}
+
+// What's true of every new hand when it's dealt. By `keeps_marks`, it's still true once it's
+// marked.
+spec fn is_new_deal(session: Session) -> Bool {
+  session.hand_counts
+    and session.hand.placements.size == 9
+    and trips_every_mistake(session.hand)
+    and dealer.has_two_pairs(cards_of(session.hand))
+    and every mistake: Mistake {
+      if session.before.is_open(mistake) { misleads(session.hand, mistake) }
+    }
 }
 
 spec fn cards_of(hand: Hand) -> [Card] { hand.placements.map(placement => placement.card) }

@@ -13,7 +13,9 @@ pub fn padded(placements: [Placement]) -> List<Placement> {
   var all = List<Placement>()
   all.extend(placements)
   while all.size < 9 {
-    all.extend(if all.size % 2 == 0 { filed(1, tent(), :inner) } else { filed(1, house_wall(), :layers) })
+    all.extend(
+      if all.size % 2 == 0 { filed(1, tent(), :inner) } else { filed(1, house_wall(), :layers) }
+    )
   }
 
   all
