@@ -8,6 +8,7 @@ import ./diagnosis
 import ./hand { Hand }
 import ./mistakes { Mistake }
 import ./standing { Standing, Status }
+import ./twins
 
 pub data Outcome { right: Size, named: List<Mistake>, is_hint: Bool = false }
 
@@ -203,6 +204,30 @@ pub proof fn filing_twins_alike_never_finishes(session: Session) {
   }
 
   claim session.standing().finish is none and not session.standing().has_passed
+
+  // Each pair has a wrong card in it, which leaves 7 right at most.
+  (placements, cards) = (session.hand.placements, cards_of(session.hand))
+  prove every pair: twins.Pair {
+    if twins.is_pair(pair, cards) {
+      not placements[pair.one].is_right() or not placements[pair.other].is_right()
+    }
+  }
+
+  prove any one in 0..9 {
+    any other in 0..9 {
+      one != other and not placements[one].is_right() and not placements[other].is_right()
+    }
+  }
+
+  prove every one in 0..9 {
+    every other in 0..9 {
+      if one != other and not placements[one].is_right() and not placements[other].is_right() {
+        diagnosis.count_right(placements) <= 7
+      }
+    }
+  }
+
+  prove diagnosis.count_right(placements) <= 7
 }
 
 // However a student stands, two perfect new hands in a row are enough.
