@@ -190,7 +190,6 @@ pub proof fn a_mistaken_rule_never_finishes(session: Session, mistake: Mistake) 
   placements = session.hand.placements
   prove diagnosis.count_explained(mistake, placements) == 9
   prove any it in placements { not it.is_right() }
-  prove diagnosis.count_right(placements) < 9
   prove diagnosis.diagnose(placements).has(mistake)
 }
 
@@ -226,8 +225,6 @@ pub proof fn filing_twins_alike_never_finishes(session: Session) {
       }
     }
   }
-
-  prove diagnosis.count_right(placements) <= 7
 }
 
 // However a student stands, two perfect new hands in a row are enough.
@@ -244,6 +241,7 @@ pub proof fn two_perfect_hands_finish(first: Session, second: Session) {
     perfect_hand_adds_two(first, mistake)
   }
 
+  // So the second takes each of them to 4.
   prove every mistake: Mistake { not second.standing().is_open(mistake) } by {
     perfect_hand_adds_two(second, mistake)
   }

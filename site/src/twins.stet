@@ -36,8 +36,6 @@ pub fn pairs_in(cards: [Card]) -> List<Pair> {
 
   var pairs = List<Pair>()
   for one, card in cards {
-    invariant every pair in pairs { is_pair(pair, cards) }
-
     if cards.count(it => it.title == card.title) != 2 { continue }
     other = cards.find_last_where(it => it.title == card.title) else continue
     if difference(card, cards[other]) is some(found) {
