@@ -16,6 +16,8 @@ test "a session that the first version saved keeps its numbers and its marks" wi
   tab.click("Progress")
   expect tab.texts(css("tbody tr:has(.pips)"))
     == ["2 4 “The thickest layer matters most”", "1 2 “Only solids resist heat”"]
+  expect tab.texts(css(".mistake-list li"))
+    == ["“The thickest layer matters most” Open, 0 of 4", "“Only solids resist heat” Open, 0 of 4"]
 }
 
 // A layer has a version only inside a saved type.
