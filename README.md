@@ -54,6 +54,7 @@ included in the finish's totals. They do nothing else toward overcoming or finis
 - Proved: on any card that can exist, the answer's calculated resistance is at least 1.5 times that
   of each other part. A card with such a lead is never discarded, as long as its resistances are
   between 10⁻¹² and 10¹².
+- Twins are cards like any other, so that covers them too.
 - Checked on every load: a saved card still has a clear answer.
 - Only tested: that the resistances are calculated correctly. The tests use sums done by hand, and a
   second calculation, which reads its numbers off the screen and is also run on every set of numbers
@@ -90,22 +91,46 @@ included in the finish's totals. They do nothing else toward overcoming or finis
   say, including at exactly 20 mm and at a k of 0.3. The three about h and the hot side never pick
   the opposite surface, and the one about pipes gets every flat card right.
 - Only tested: the rest of where each mistake files a card, the lessons' words, which diagnoses are
-  called hints, and that the feedback and the list of hands name no other mistake.
+  called hints, and that a hand's diagnosis and the list of hands name no other mistake.
 
 **The next hand separates the likeliest misunderstandings** (dealer.stet, session.stet).
 - Checked on every deal: any two of the three likeliest mistakes and the correct rule disagree on at
-  least two cards, and each of the seven mistakes gets at least one card wrong. So following a
-  mistaken rule never gives a perfect score. It's proved that no hand that fails this check is dealt.
+  least two cards. Each of the seven mistakes gets at least one card wrong, and each open one at least
+  two. So following a mistaken rule never gives a perfect score. It's proved that no hand that fails
+  this check is dealt.
 - Proved: those three are the mistakes that match the most placements of the last sort, with the
   earlier ranking breaking ties. A mistake that was named alone is always among them.
-- Only tested: that the dealer finds such a hand, for all 35 sets of three mistakes, that it has every
-  kind of card and at least two for each pile, and that it seldom repeats the last hand's scenes.
+- Only tested: that the dealer finds such a hand, for all 35 sets of three mistakes, with none open
+  and with all seven, that it has every kind of card and at least two for each pile, and that it
+  seldom repeats the last hand's scenes.
+
+**Every hand has two pairs of twins** (twins.stet, dealer.stet).
+- Checked on every deal: the hand has seven titles, and two pairs that differ in different ways. In
+  each pair the answers differ, and the numbers are the same apart from one thickness, one material
+  with its k, or one fluid with its h. It's proved that no hand that fails this check is dealt.
+- Only tested: that 17 scenes can be twins, with a wall, a pipe and a window for each way, that nothing
+  points twins out before marking, and how they're shown afterward. That each is a believable object
+  was only judged by reading catalog.stet.
+
+**A finish is earned** (standing.stet, session.stet).
+- Proved: a marking opens, counts and overcomes each mistake just as the rules above say. It makes a
+  finish just when the rule for finishing is met for the first time. That finish has the totals of all
+  the hands so far and the mistakes overcome, and no later move changes it.
+- Proved: nobody finishes on a new hand that they sorted by one mistaken rule. Nobody finishes on one
+  in which they filed both pairs of twins alike, or on the hand after it.
+- Proved: two perfect new hands in a row are enough, however the student stood before them.
+- Proved: a hand counts once. Filing cards doesn't change where the student stands, and once the hand
+  is marked nothing does until the next marking. Reloads, other tabs and the sliders are only tested.
+- Proved: a hand that's flagged as being from before the finish opens what it names, and does nothing
+  else. It's only tested that an old save gets that flag, and opens what its earlier hands named.
+- Only tested: the list of mistakes, the words on what's still needed, and the finish as it's shown.
 
 **A card's place in the deck says nothing about its answer** (chooser.stet, session.stet).
 - Proved: a hand is dealt with its cards in just the order that a shuffle left them.
 - Only tested: that the session and the deck keep that order, and that neither the shuffle nor the
   dealer's check favors one. Over 1,000 first hands and 1,000 second hands, no place and no pair of
-  places favors an answer.
+  places favors an answer. Over 1,000 first hands, no place favors a twin, and neither twin tends to
+  come first.
 
 **Each hand is drawn afresh,** whether it's the first, the next or a fresh start (app.stet, study.stet).
 - Proved: the dealer's seed is always a random number, out of a billion, that the page has just drawn.
@@ -134,7 +159,16 @@ typical values of h and k against a reference.
   are saved as they were.
 - If the saved session can't be read, as after a rollback, the page says so and shows no hand until
   the student starts over.
-- Each hand is diagnosed by itself. Earlier hands only break ties in choosing what to deal next.
+- Each hand is diagnosed by itself. Earlier hands only break ties in choosing what to deal next, and
+  decide which mistakes are open.
+- A page from before the finish can't read a newer session. If one is still open in a tab, it asks for
+  a reload, where it would otherwise save the session without its finish.
+- Before marking, a screen reader hears every card's place in the deal, as in "Garden hose, card 3",
+  since numbering only twins would point them out. Afterward a twin is named by its difference.
+- Twins that differ in a fluid have two different fluids at one temperature, and never just two values
+  of h. A scene that can be twins is also dealt alone, in either form.
+- Among marked cards, twins with a wrong card come first, and twins that are both right come last.
+- The finish is celebrated in the feedback on the hand that earned it. It has no name or date on it.
 - Where a mistaken rule can't choose between two surfaces that resist equally, it picks the inner.
 - A wrong card's mark says how many times as much the answer resists. From 100 up that's rounded to
   two significant figures, as in 76,000, and a half goes up.
@@ -148,6 +182,7 @@ typical values of h and k against a reference.
   radiates too, and so resists less than it does on its card. On a furnace door's face at 455 °C,
   radiation alone gives an h of about 29, where the card may say 5. Formulas tells the student that
   it's left out.
+- The finish is kept only in the student's browser. Someone who edits what's saved there can forge one.
 - The flow is steady. The values of h and k are typical ones for teaching, and aren't for design.
 
 ## The code
@@ -157,13 +192,15 @@ It's all in site/src, with each file's tests and styles beside it.
 | Job | Files |
 |-|-|
 | The physics | materials, assembly, heat, card |
-| Dealing | round_numbers, scene, catalog, chooser, dealer |
-| Marking and diagnosis | hand, mistakes, diagnosis, session |
+| Dealing | round_numbers, scene, catalog, twins, chooser, dealer |
+| Marking and diagnosis | hand, mistakes, diagnosis, standing, session |
 | The page's state, and older saves | study, first_layout |
 | Sorting | board, pile, card_face, section, textures, keys |
-| Feedback | verdict, lessons, evidence, review, profile, drops, pipe_end, numbers, sums, working, what_if |
+| Feedback | verdict, lessons, evidence, review, groups, twin_note, profile, drops, pipe_end, numbers, sums, working, what_if |
+| The way to the finish | outlook, mistake_list, certificate |
 | The frame | app, help, progress, start_over, titled_dialog |
 
 It uses Stet's look, sortable board, data table, dialogs, toasts, tooltips, shortcuts and icons. The
 lines on a card and the tiles beside the diagnosis aren't data tables, since they're parts of a
-picture, and have to keep their order and their shape on a phone.
+picture, and have to keep their order and their shape on a phone. The list of mistakes is a plain
+list, since it has at most seven lines and no columns to sort.
