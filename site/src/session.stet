@@ -71,6 +71,12 @@ pub fn Session.outcomes(self) -> List<Outcome> {
 // A marked hand's effect is worked out, and not saved until the next is dealt, so it can't be added
 // twice.
 pub fn Session.standing(self) -> Standing {
+  claim if not @hand.is_marked { identical(result, @before) }
+  claim if @hand.is_marked and @hand_counts {
+    totals = @outcomes()
+    identical(result, @before.after(@hand.placements, totals.size, totals.sum(it => it.right)))
+  }
+
   // A hand from before there was a finish opens what it names, and does nothing else.
   claim if @hand.is_marked and not @hand_counts {
     not result.has_passed and result.finish == @before.finish and every mistake: Mistake {
