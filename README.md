@@ -7,7 +7,8 @@ resists heat most, and the page works out which rule you were really using.
    buttons under the deck do the same, and so do the keys 1, 2 and 3.
 2. Press **Mark my sort**. The page compares the whole sort with the correct rule and with seven
    mistaken ones, and draws where the temperature drops on every card. A marked pipe also shows its
-   rings, its outer diameter, and how many times the inner area its outer area is.
+   rings, its outer diameter, and how many times the inner area its outer area is. A wrong card
+   that's down to a misconception says what on it led you astray.
 3. Open **See the working** for a card's sums, and for sliders that change a copy of its numbers.
    There a pipe's rings, diameter and areas follow the sliders.
 4. Deal the next hand, which is chosen to tell your three likeliest mistakes apart, and to test
@@ -23,6 +24,31 @@ The page is written in Stet, whose pages are experimental. It has only been trie
     stet test           # runs the tests, some of them in Chromium
     stet prove          # proves the claims
     stet release        # writes the site to site/dist
+
+## What led the student astray
+
+A wrong card is *down to* a misconception if the hand's diagnosis names it, and it would file the
+card just where the student did. The card then has a line under its mark, with the misconception in
+its usual words and what on this card was misleading.
+
+| Misconception | The line quotes |
+|-|-|
+| The thickest layer matters most | the thickest layer and its thickness, as thick enough or too thin |
+| A poor conductor always wins | the layer with the lowest k and that k, as poor enough or too good |
+| Only solids resist heat | the h of the surface that's the answer |
+| The side with the lowest h always wins | both values of h |
+| A bigger h resists more | both values of h |
+| Heat is held up on the hot side | both temperatures |
+| A pipe is just a rolled-up wall | the ratio of the areas, as the card prints it |
+
+- Where layers tie, the innermost is quoted.
+- Where the diagnosis is a tie, a card has a line for each of those misconceptions that it's down to.
+  Where it's only a hint, the line says "may".
+- No other card has a line. So a slip that happens to match some rule which the diagnosis doesn't
+  name has none, and nor has any card when no mistaken rule stands out.
+- Each twin has its own line, and twins that are side by side keep their drawings level.
+- The lines are worked out from the marked hand, and aren't saved. So a hand that was marked before
+  there were lines has them too, and the sliders leave them alone.
 
 ## Twins, overcoming and finishing
 
