@@ -77,3 +77,8 @@ pub table Medium | label: Str         | phase: Phase | least_h: F64 | most_h: F6
   boiling_water  | "Boiling water"    | :changing    | 3000.0       | 10000.0
   steam          | "Condensing steam" | :changing    | 6000.0       | 12000.0
 }
+
+// A label as it's written in the middle of a sentence. PTFE keeps its capitals.
+pub fn in_sentence(label: Str) -> Text {
+  if label == label.upper_ascii() { label } else { label.lower_ascii() }
+}

@@ -100,3 +100,8 @@ pub fn granite_wall(mm: Measure) -> Assembly {
 pub fn cooled_furnace_door() -> Assembly {
   Assembly { ..furnace_door(), outer: Fluid { medium: :flowing_water, celsius: 25, h: 2000.0 } }
 }
+
+// Its resistances are 1.33, 0.007 and 0.57.
+pub fn oil_line() -> Assembly {
+  Assembly { ..pane(120.0, 1.0, 40.0), shape: :pipe(2.0), layers: [Layer(:steel, 6.0)] }
+}

@@ -2,6 +2,7 @@
 import ./assembly { Part }
 import ./card { Card }
 import ./heat
+import ./materials { in_sentence }
 import ./numbers
 import ./twins { Difference, Way }
 
@@ -35,11 +36,6 @@ pub fn feature(card: Card, difference: Difference) -> Text {
     :fluid(:inner) => "{in_sentence(inner.medium.label)} inside (h = {inner.h})"
     :fluid(_) => "{in_sentence(outer.medium.label)} outside (h = {outer.h})"
   }
-}
-
-// PTFE keeps its capitals.
-fn in_sentence(label: Str) -> Text {
-  if label == label.upper_ascii() { label } else { label.lower_ascii() }
 }
 
 fn changed_part(difference: Difference) -> Part {
