@@ -1,5 +1,6 @@
 // The cards of a marked hand, each with its mark and its temperature drops.
 import icons { Icon }
+import ./blame_note { BlameNote }
 import ./card_face { CardFace, Givens }
 import ./drops { Drops }
 import ./groups { Group }
@@ -12,6 +13,8 @@ import ./twins { Difference }
 import ./working { Working }
 
 pub view Review(groups: [Group]) {
+  sort = groups.flat_map(group => group.placements)
+
   <section class="review">
     <h2>"Where the temperature drops"</h2>
     <p class="muted">
@@ -21,16 +24,16 @@ pub view Review(groups: [Group]) {
       for at, group in groups key at {
         number = 1 + groups[..at].sum(it => it.placements.size)
         if group.difference is some(difference) {
-          <Twins number={number} placements={group.placements} difference={difference}/>
+          <Twins number={number} placements={group.placements} sort={sort} difference={difference}/>
         } else {
-          <MarkedCard number={number} placement={group.placements[0]}/>
+          <MarkedCard number={number} placement={group.placements[0]} sort={sort}/>
         }
       }
     </ol>
   </section>
 }
 
-view Twins(number: Int, placements: [Placement], difference: Difference) {
+view Twins(number: Int, placements: [Placement], sort: [Placement], difference: Difference) {
   <li class="twins">
     <TwinNote
       number={number}
@@ -40,14 +43,14 @@ view Twins(number: Int, placements: [Placement], difference: Difference) {
     />
     <ol>
       for at, placement in placements key at {
-        <MarkedCard number={number + at} placement={placement} difference={difference}/>
+        <MarkedCard number={number + at} placement={placement} sort={sort} difference={difference}/>
       }
     </ol>
   </li>
 }
 
 // A twin is given the difference between it and the other.
-view MarkedCard(number: Int, placement: Placement, difference: Difference? = none) {
+view MarkedCard(number: Int, placement: Placement, sort: [Placement], difference: Difference? = none) {
   var is_open = false
 
   card = placement.card
@@ -60,6 +63,7 @@ view MarkedCard(number: Int, placement: Placement, difference: Difference? = non
         <Icon name={if placement.is_right() { icons.circle_check } else { icons.circle_x }}/>
         {comment(placement)}
       </p>
+      <BlameNote placement={placement} sort={sort}/>
       <Drops assembly={card.assembly}/>
       <PipeEnd assembly={card.assembly}/>
       <Givens assembly={card.assembly} picked={difference}/>
