@@ -46,7 +46,7 @@ its usual words and what on this card was misleading.
   Where it's only a hint, the line says "may".
 - No other card has a line. So a slip that happens to match some rule which the diagnosis doesn't
   name has none, and nor has any card when no mistaken rule stands out.
-- Each twin has its own line, and twins that are side by side keep their drawings level.
+- Each twin has its own line. Cards that are side by side keep their drawings level.
 - The lines are worked out from the marked hand, and aren't saved. So a hand that was marked before
   there were lines has them too, and the sliders leave them alone.
 

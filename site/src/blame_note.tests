@@ -1,4 +1,4 @@
-import test_tabs { BrowserTab, css }
+import test_tabs { BrowserTab, css, wait }
 import ./assembly { Assembly, Layer, Part }
 import ./card { Card }
 import ./hand { Hand }
@@ -165,4 +165,34 @@ test "a saved hand has its lines if it's marked, and none until then" {
   tab.store(:local, "session", staged.saved_session(hand))
   tab.reload()
   expect lines_on(tab, steel) == [steel_is_thick]
+}
+
+test "drawings that are side by side are level, however many lines each card has" {
+  set_time_limit(2m)
+  tab = staged.open_marked(tied_sort())
+  for width in [760, 900, 1200, 1500] {
+    tab.resize(width, 900)
+    wait(2s)
+    drawings = tab.bounding_boxes(css(".drops"))
+
+    // The twins have two lines and none, and the next two cards have one and two.
+    for at in [0, 2] {
+      expect drawings[at].x < drawings[at + 1].x and drawings[at].y == drawings[at + 1].y
+    }
+
+    for line in tab.bounding_boxes(css(".twins .blame")) {
+      expect line.y + line.height <= drawings[0].y
+    }
+  }
+}
+
+test "the lines fit a small phone, where a twin leaves no room for the other's" {
+  set_time_limit(2m)
+  tab = staged.open_marked(tied_sort())
+  tab.resize(340, 700)
+  wait(2s)
+  expect not tab.overflows_horizontally(css("html"))
+  expect not tab.overflows_horizontally(css("#card-1 .face"))
+  mark = tab.bounding_box(css("#card-2 .mark"))
+  expect tab.bounding_box(css("#card-2 .drops")).y - (mark.y + mark.height) < 1.0
 }

@@ -9,7 +9,10 @@ ol {
   list-style: none;
 }
 
-.marked { position: relative; display: flex; margin: 0; --label-size: 9.5px }
+.marked { position: relative; margin: 0; --label-size: 9.5px }
+
+/* Cards that are side by side share three rows: the title, the mark with its lines, and the figures. */
+.marked, li .right, li .wrong { display: grid; grid-template: subgrid / minmax(0, 1fr); grid-row: span 3; row-gap: 0 }
 
 .twins {
   grid-column: 1 / -1;
@@ -28,6 +31,7 @@ ol {
 }
 
 .card-number { position: absolute; top: 0.6rem; right: 0.8rem; color: var(--muted-foreground) }
+.figures { display: flex; flex-direction: column }
 .open { margin-top: auto; border-top: 1px solid var(--rule); border-radius: 0; outline-offset: -3px }
 .right { --tone: var(--success) }
 li .wrong { --tone: var(--destructive); border-color: var(--tone) }

@@ -50,7 +50,12 @@ view Twins(number: Int, placements: [Placement], sort: [Placement], difference: 
 }
 
 // A twin is given the difference between it and the other.
-view MarkedCard(number: Int, placement: Placement, sort: [Placement], difference: Difference? = none) {
+view MarkedCard(
+  number: Int,
+  placement: Placement,
+  sort: [Placement],
+  difference: Difference? = none,
+) {
   var is_open = false
 
   card = placement.card
@@ -59,17 +64,25 @@ view MarkedCard(number: Int, placement: Placement, sort: [Placement], difference
   <li class="marked" id="card-{number}" style.animation-delay="{(number - 1) * 70}ms">
     <CardFace card={card} name={name} class={if placement.is_right() { "right" } else { "wrong" }}>
       <span class="card-number">"{number}"</span>
-      <p class="mark">
-        <Icon name={if placement.is_right() { icons.circle_check } else { icons.circle_x }}/>
-        {comment(placement)}
-      </p>
-      <BlameNote placement={placement} sort={sort}/>
-      <Drops assembly={card.assembly}/>
-      <PipeEnd assembly={card.assembly}/>
-      <Givens assembly={card.assembly} picked={difference}/>
-      <button class="ghost open" aria-label="See the working for {name}" on.click={@is_open = true}>
-        <Icon name={icons.sliders_horizontal}/>"See the working"
-      </button>
+      <div>
+        <p class="mark">
+          <Icon name={if placement.is_right() { icons.circle_check } else { icons.circle_x }}/>
+          {comment(placement)}
+        </p>
+        <BlameNote placement={placement} sort={sort}/>
+      </div>
+      <div class="figures">
+        <Drops assembly={card.assembly}/>
+        <PipeEnd assembly={card.assembly}/>
+        <Givens assembly={card.assembly} picked={difference}/>
+        <button
+          class="ghost open"
+          aria-label="See the working for {name}"
+          on.click={@is_open = true}
+        >
+          <Icon name={icons.sliders_horizontal}/>"See the working"
+        </button>
+      </div>
     </CardFace>
     if @is_open { <Working card={card} on.close={@is_open = false}/> }
   </li>
