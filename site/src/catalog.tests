@@ -1,6 +1,8 @@
 import random
 import ./assembly { Assembly, Fluid, Layer }
 import ./card { Card }
+import ./clues
+import ./mistakes { Mistake }
 import ./pupil { Printed }
 import ./round_numbers { between }
 import ./samples { door, granite_wall }
@@ -93,6 +95,39 @@ test "the pupil's sums agree on every card that could be dealt, and on every nea
         expect parts[2] / parts[1] > 1.499999
       } else {
         expect parts[2] / parts[1] < 1.500001
+      }
+    }
+  }
+}
+
+// The numbers that a wrong card's line should have in it. The ratio of the areas is rounded to
+// tenths, and a half goes up.
+fn numbers_to_quote(mistake: Mistake, assembly: Assembly) -> List<F64> {
+  card = printed(assembly)
+  (mms, ks) = (card.layers.map(it => it.0).sorted(), card.layers.map(it => it.1).sorted())
+  match mistake {
+    :thickest => [mms[mms.size - 1]]
+    :insulator => [ks[0]]
+    :only_solids => [if card.right_pile() == 0 { card.inner_h } else { card.outer_h }]
+    :lowest_h | :highest_h => [card.inner_h, card.outer_h]
+    :hot_side => [F64(assembly.inner.celsius), F64(assembly.outer.celsius)]
+    :flat_pipe => {
+      bore = card.bore else panic("it's a pipe")
+      [(10.500001 + 20.0 * mms.sum() / bore).floor() / 10.0]
+    }
+  }
+}
+
+test "on every card that could be dealt, each mistake's line has just the numbers that it should" {
+  set_time_limit(2m)
+  for scene in scenes {
+    for assembly in assemblies_of(scene) {
+      card = Card.of(scene.title, scene.kind, assembly) else continue
+      for mistake in Mistake.all.filter(it => it.is_tested_by(card)) {
+        clue = clues.clue(mistake, card)
+        words = "{clue.opening}{clue.quote}{clue.ending}".replace("−", "-").replace(",", "")
+        expect words.words().list().filter_map(word => word.to_float())
+          == numbers_to_quote(mistake, assembly)
       }
     }
   }
