@@ -119,6 +119,21 @@ included in the finish's totals. They do nothing else toward overcoming or finis
 - Only tested: the rest of where each mistake files a card, the lessons' words, which diagnoses are
   called hints, and that a hand's diagnosis and the list of hands name no other mistake.
 
+**A card's line fits the pile where it was filed, and quotes only that card's numbers**
+(blame.stet, clues.stet).
+- Proved: a card is put down to a misconception just when it's wrong, the diagnosis names that
+  misconception, and it would file the card in the same pile. So it's never one that fits the sort no
+  better than the correct rule, or worse than another mistake.
+- Proved: the thickest layer and the layer with the lowest k are found correctly, and a tie goes to
+  the innermost.
+- Proved: a card that's down to thickness or to k is under the layers just when that layer is at least
+  20 mm, or has a k of 0.3 or less, and otherwise the layers are its answer. One that's down to h or to
+  the hot side is under the surface with the lower h, the bigger h or the hotter fluid, except that
+  "the lowest h" can meet two that are equal. One that's down to the mistake about pipes is a pipe.
+- Only tested: the words, including "may", and the numbers in them, which are checked for each mistake
+  on every card that the catalog can draw. It's also only tested that each card shows its own lines,
+  and only once it's marked, that sliders and reloads leave them alone, and that drawings stay level.
+
 **The next hand separates the likeliest misunderstandings** (dealer.stet, session.stet).
 - Checked on every deal: any two of the three likeliest mistakes and the correct rule disagree on at
   least two cards. Each of the seven mistakes gets at least one card wrong, and each open one at least
@@ -196,6 +211,8 @@ typical values of h and k against a reference.
 - Among marked cards, twins with a wrong card come first, and twins that are both right come last.
 - The finish is celebrated in the feedback on the hand that earned it. It has no name or date on it.
 - Where a mistaken rule can't choose between two surfaces that resist equally, it picks the inner.
+- Where "The side with the lowest h always wins" meets two equal values of h, the card's line says that
+  neither is lower.
 - A wrong card's mark says how many times as much the answer resists. From 100 up that's rounded to
   two significant figures, as in 76,000, and a half goes up.
 - A pipe's outer diameter is printed in full, as the working's sums use it. Only the ratio of its
@@ -223,6 +240,7 @@ It's all in site/src, with each file's tests and styles beside it.
 | The page's state, and older saves | study, first_layout |
 | Sorting | board, pile, card_face, section, textures, keys |
 | Feedback | verdict, lessons, evidence, review, groups, twin_note, profile, drops, pipe_end, numbers, sums, working, what_if |
+| A wrong card's lines | blame, clues, blame_note |
 | The way to the finish | outlook, mistake_list, certificate |
 | The frame | app, help, progress, start_over, titled_dialog |
 
