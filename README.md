@@ -76,27 +76,34 @@ included in the finish's totals. They do nothing else toward overcoming or finis
 
 ## The rules that it keeps
 
+Two gaps apply to all of these.
+- The proofs cover the rules, and not the screen. It's only tested that a drag or a press makes the
+  move that the student meant, and that the piles, score and diagnosis are shown as they were worked
+  out. A card that's still lifted is marked in the pile that it came from (REVIEWS.md, bug 2).
+- A mistaken rule means the page's version of it, which picks one pile even in a tie. A student with
+  the same misconception may pick another, and so go uncaught. One pipe lets a student who treats
+  pipes as walls score nine of nine, or even finish (REVIEWS.md, bug 1).
+
 **Every dealt card has one clear answer** (card.stet).
 - Proved: on any card that can exist, the answer's calculated resistance is at least 1.5 times that
-  of each other part. A card with such a lead is never discarded, as long as its resistances are
-  between 10⁻¹² and 10¹².
-- Twins are cards like any other, so that covers them too.
+  of each other part. That includes twins. A card with such a lead is never taken for a near tie, as
+  long as its resistances are between 10⁻¹² and 10¹².
 - Checked on every load: a saved card still has a clear answer.
 - Only tested: that the resistances are calculated correctly. The tests use sums done by hand, and a
   second calculation, which reads its numbers off the screen and is also run on every set of numbers
   that the catalog can draw.
 
 **Each card is marked once** (hand.stet, session.stet, app.stet).
-- Proved: no move changes a hand's cards before it's marked. Marking succeeds just when every card
-  is filed and the hand hasn't been marked. After that, only dealing the next hand does anything, and
-  that doesn't lose, change or repeat a result. A move that was made on an out-of-date view of the
-  session does nothing.
+- Proved: filing and marking never change a hand's cards. Marking succeeds just when every card is
+  filed and the hand hasn't been marked. After that, the only move left is to deal the next hand,
+  which doesn't lose, change or repeat a result.
+- Proved: **Start over** does nothing until the student has confirmed it.
 - Checked by the compiler: only session.stet can assign a session's hand, and the page saves only to
   make a move, to keep its first hand or to start over.
-- Proved: the page starts over only after the student has confirmed it.
-- Only tested: those three places in study.stet, each of which could replace the whole session. So
-  it's only tested that reloads, a second tab and erased storage don't bring marked cards back, and
+- Only tested: the saving itself, in study.stet. So it's only tested that reloads, a second tab and
+  erased storage don't bring marked cards back, that a press in an out-of-date tab does nothing, and
   that a save which can't be read is left alone until the student agrees to erase it.
+- If a marking can't be saved, a reload does bring the hand back, to be marked again.
 
 **It's marked from the numbers that the student saw** (heat.stet).
 - Proved: a card's resistances depend only on its own diameter, thicknesses, h and k. So correcting
@@ -113,11 +120,11 @@ included in the finish's totals. They do nothing else toward overcoming or finis
 - Proved: every mistake in a diagnosis matches more of the placements than the correct rule does,
   and a perfect sort is never diagnosed with one. In a hand of nine, such a mistake is named just
   when it also matches at least seven, and no other matches more.
-- Proved: the six mistakes other than the one about pipes blame the layers just when their lessons
-  say, including at exactly 20 mm and at a k of 0.3. The three about h and the hot side never pick
-  the opposite surface, and the one about pipes gets every flat card right.
-- Only tested: the rest of where each mistake files a card, the lessons' words, which diagnoses are
-  called hints, and that a hand's diagnosis and the list of hands name no other mistake.
+- Proved: each mistake except the one about pipes blames the layers just when its lesson says,
+  including at exactly 20 mm and at a k of 0.3. When a mistake about h or the hot side blames a
+  surface, it's the one that its lesson says. The mistake about pipes gets every flat card right.
+- Only tested: the rest of where each mistake files a card, including where the mistake about pipes
+  files a pipe. So are the lessons' words, and which diagnoses are called hints.
 
 **A card's line fits the pile where it was filed, and quotes only that card's numbers**
 (blame.stet, clues.stet).
@@ -126,10 +133,12 @@ included in the finish's totals. They do nothing else toward overcoming or finis
   better than the correct rule, or worse than another mistake.
 - Proved: the thickest layer and the layer with the lowest k are found correctly, and a tie goes to
   the innermost.
-- Proved: a card that's down to thickness or to k is under the layers just when that layer is at least
-  20 mm, or has a k of 0.3 or less, and otherwise the layers are its answer. One that's down to h or to
-  the hot side is under the surface with the lower h, the bigger h or the hotter fluid, except that
-  "the lowest h" can meet two that are equal. One that's down to the mistake about pipes is a pipe.
+- Proved: a card that's down to thickness is under the layers just when it has a layer of 20 mm or
+  more. Otherwise the layers are its answer. The same goes for a poor conductor, and a k of 0.3 or less.
+- Proved: a card that's down to h or to the hot side is under the surface that the mistake blames: the
+  one with the lower h (unless they're equal), the bigger h or the hotter fluid.
+- Proved: a card that's down to the mistake about pipes is a pipe. What its line says would resist
+  most "if it were flat" isn't proved, and is wrong for the pipe in bug 1.
 - Only tested: the words, including "may", and the numbers in them, which are checked for each mistake
   on every card that the catalog can draw. It's also only tested that each card shows its own lines,
   and only once it's marked, that sliders and reloads leave them alone, and that drawings stay level.
@@ -137,9 +146,9 @@ included in the finish's totals. They do nothing else toward overcoming or finis
 **The next hand separates the likeliest misunderstandings** (dealer.stet, session.stet).
 - Checked on every deal: any two of the three likeliest mistakes and the correct rule disagree on at
   least two cards. Each of the seven mistakes gets at least one card wrong, and each open one at least
-  two. So following a mistaken rule never gives a perfect score. It's proved that no hand that fails
-  this check is dealt.
-- Proved: those three are the mistakes that match the most placements of the last sort, with the
+  two. So following the page's version of a mistaken rule never gives a perfect score. It's proved
+  that no hand that fails this check is dealt.
+- Proved: the three likeliest are those that match the most placements of the last sort, with the
   earlier ranking breaking ties. A mistake that was named alone is always among them.
 - Only tested: that the dealer finds such a hand, for all 35 sets of three mistakes, with none open
   and with all seven, that it has every kind of card and at least two for each pile, and that it
@@ -156,14 +165,15 @@ included in the finish's totals. They do nothing else toward overcoming or finis
 **A finish is earned** (standing.stet, session.stet).
 - Proved: a marking opens, counts and overcomes each mistake just as the rules above say. It makes a
   finish just when the rule for finishing is met for the first time. That finish has the totals of all
-  the hands so far and the mistakes overcome, and no later move changes it.
-- Proved: nobody finishes on a new hand that they sorted by one mistaken rule. Nobody finishes on one
-  in which they filed both pairs of twins alike, or on the hand after it.
-- Proved: two perfect new hands in a row are enough, however the student stood before them.
+  the hands so far and the mistakes overcome, and no later hand changes it.
+- Proved: nobody finishes on a hand in which all nine cards are where one mistaken rule files them.
+  Nobody finishes on one in which each twin is in the same pile as its partner, or on the hand after it.
+- Proved: two perfect hands in a row are enough, however the student stood before them.
 - Proved: a hand counts once. Filing cards doesn't change where the student stands, and once the hand
   is marked nothing does until the next marking. Reloads, other tabs and the sliders are only tested.
-- Proved: a hand that's flagged as being from before the finish opens what it names, and does nothing
-  else. It's only tested that an old save gets that flag, and opens what its earlier hands named.
+- Those rules leave out hands that were dealt before the page had a finish. It's proved that such a
+  hand opens the mistakes that it names and adds to the totals, and does nothing else. Recognizing one
+  in an old save, and opening what that save's earlier hands named, is only tested.
 - Only tested: the list of mistakes, the words on what's still needed, and the finish as it's shown.
 
 **A card's place in the deck says nothing about its answer** (chooser.stet, session.stet).
