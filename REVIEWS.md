@@ -62,3 +62,67 @@ README.md gives each of these as a choice or a limit. They're listed since they 
 - Sliders at both ends with random materials, widths from 320 to 1,700 pixels, and a phone in the dark.
 
 Not tried: other browsers, a screen reader, and checking h and k against a reference.
+
+## 2027-01-08, a second review, at 831b9d3
+
+One more bug, a small one. No new way was found to get a wrong score or to lose a result. The code
+hasn't changed since the first review, so bugs 1 and 2 are still open.
+
+### 3. With a dark high-contrast theme, the sentence about twins can't be read
+
+**Input.** Turn on forced colors with a dark scheme, as a Windows contrast theme does, and mark any
+hand. It was seen in the built page, with Chromium emulating `forced-colors: active` and
+`prefers-color-scheme: dark`, and wasn't tried on Windows.
+
+**The right answer.** "Going from still air outside (h = 6) to still water outside (h = 600) makes the
+outer surface resist less", as it reads with a light contrast theme. README.md promises that a pair is
+shown "with the difference picked out and a sentence on how it moved the answer".
+
+**What the page did.** It drew both of the picked-out phrases black on black, so the sentence was
+"Going from [an empty box] to [an empty box] makes the outer surface resist less". The same
+difference could still be read on the two cards.
+
+### For the owner to decide
+
+- **The advice about pipes can point back at the wrong pile.** Take a Silicone lab tube with a 1.2 mm
+  bore, h = 2000 inside, 3 mm of silicone and h = 50 outside. Its answer is the layers. A student who
+  treats it as flat files it under the outer surface, and is told to "multiply each h by the diameter on
+  its side. The smaller product resists more." That gives 2400 inside and 360 outside, so it's the outer
+  surface again. The advice is true of the two surfaces, but never mentions the layers. In 6 of 200
+  first hands, a tube like this was the only card that such a student would get wrong.
+- **A student who goes by thickness, but not from exactly 20 mm, is often told something else.**
+  README.md says that a mistaken rule means the page's version of it. These simulated students chose
+  the layers if one was thick enough, and otherwise the surface with the lower h. None of them
+  finished in four hands.
+
+  | Thick enough is | First hands, of 30, that named thickness | That named only another mistake | That named none |
+  |-|-|-|-|
+  | 5 mm | 17 | 4 | 9 |
+  | 10 mm | 23 | 3 | 4 |
+  | 20 mm | 30 | 0 | 0 |
+  | 50 mm | 13 | 15 | 2 |
+
+- **Below 100, a mark's ratio sometimes rounds a half down.** A Mountain hut wall (h = 8; 100 mm of
+  concrete; h = 50) under the layers says "1.7 times as much", where it's exactly 1.75. That happened on
+  15 of 2,380 cards. README.md promises to round a half up only from 100.
+- **One scene would boil.** The stainless Steam coil in a plating bath can show its outer face at 126 °C,
+  in "Still water". Its mark is right for its printed h.
+
+### What else was tried, and held
+
+- 2,380 marked cards from all 53 scenes, against a separate calculation. Their face temperatures and
+  drops were right, and no label on a drawing overlapped another or was cut off.
+- The whole catalog, searched outside the page for other pipes that would nearly tie if they were flat.
+  There's only the tube in bug 1.
+- Double clicks and double taps on **Mark my sort**, at sizes where **Deal the next hand** takes its
+  place. A second press is ignored for about half a second.
+- Dropping on a pile's heading, outside the piles, on the empty deck and after turning the wheel.
+  Swiping over cards on a phone. Twelve random runs that mixed lifted cards with buttons, keys and
+  Formulas, in which the piles matched the save whenever no card was lifted.
+- The number pad, digits that need Shift, a held Enter, and where the focus goes around the working.
+- Coming back by the Back button after another tab has moved on, and sorting and paging 121 hands in
+  Progress.
+- Phones on their side, a window as small as at 400% zoom, text at twice the size on a laptop, the
+  finish's print layout, and the names in Chromium's accessibility tree.
+
+Still not tried: other browsers, a real screen reader, and checking h and k against a reference.
