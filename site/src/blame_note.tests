@@ -4,7 +4,9 @@ import ./card { Card }
 import ./hand { Hand }
 import ./mistakes { Mistake }
 import ./round_numbers
-import ./samples { card_for, door, furnace_door, granite_wall, house_wall, oil_line, pane, tent }
+import ./samples {
+  card_for, door, furnace_door, granite_wall, house_wall, oil_line, pane, tent, tied_tube,
+}
 import ./staged
 
 with test_tabs
@@ -100,6 +102,19 @@ test "a hint says may, and a pipe's line gives the ratio that its card prints" {
     "You may have thought “A pipe is just a rolled-up wall.” If it were flat, the outer surface would resist most. But the outer surface has 7.0 times the area of the inner.",
   ]
   expect tab.texts(css(".wrong .pipe-end b"))[1] == "7.0 times" and all_lines(tab).size == 1
+}
+
+test "a saved tube that would tie if it were flat keeps its marks, and its line calls it a tie" {
+  var sort = nine_cards().map(card => (card, card.answer()))
+  sort[7] = (card_for(tied_tube(), title: "Tube"), :outer)
+  tab = staged.open_marked(sort)
+  expect tab.texts(css(".score")) == ["8 of 9 right"]
+    and tab.is_visible("By a single card, your sort hints at")
+  expect tab.texts(css(".wrong .mark"))
+    == ["You chose the outer surface, but the solid layers resist 1.9 times as much."]
+  expect lines_on(tab, "Tube") == [
+    "You may have thought “A pipe is just a rolled-up wall.” If it were flat, the solid layers and the outer surface would tie. But the outer surface has 4.3 times the area of the inner.",
+  ]
 }
 
 // Going by thickness explains all but the window, and blaming every solid all but the tent.

@@ -105,3 +105,15 @@ pub fn cooled_furnace_door() -> Assembly {
 pub fn oil_line() -> Assembly {
   Assembly { ..pane(120.0, 1.0, 40.0), shape: :pipe(2.0), layers: [Layer(:steel, 6.0)] }
 }
+
+pub fn silicone_tube(
+  bore_mm: Measure,
+  inner_h: Measure,
+  mm: Measure,
+  outer_h: Measure,
+) -> Assembly {
+  Assembly { ..pane(inner_h, 1.0, outer_h), shape: :pipe(bore_mm), layers: [Layer(:silicone, mm)] }
+}
+
+// Its resistances are 0.0424, 1.17 and 0.612. If it were flat, the last two would both be 0.025.
+pub fn tied_tube() -> Assembly { silicone_tube(3.0, 2500.0, 5.0, 40.0) }

@@ -72,6 +72,24 @@ test "a student who treats pipes as walls doesn't get their first hand all right
   }
 }
 
+// If they were flat, the layers and the outer surface would both resist by 0.025, or by 0.02.
+fn is_tied_tube(card: Card) -> Bool {
+  (layer, h) = (card.assembly.layers[0], card.assembly.outer.h)
+  layer.material == :silicone
+    and ((layer.mm == 5.0 and h == 40.0) or (layer.mm == 4.0 and h == 50.0))
+}
+
+test "no first or later hand has a silicone tube that would tie if it were flat" {
+  set_time_limit(2m)
+  for seed in 0..100 {
+    var session = Session(seed)
+    expect not session.hand.placements.any(it => is_tied_tube(it.card))
+    play(edit session, :flat_pipe)
+    session.deal_next(seed + 100)
+    expect not session.hand.placements.any(it => is_tied_tube(it.card))
+  }
+}
+
 // Files and marks the hand by the moves that the page makes.
 fn sort(edit session: Session, choose: fn(Card) -> Part) {
   for index, placement in copy session.hand.placements {
