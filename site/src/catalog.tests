@@ -1,7 +1,8 @@
 import random
-import ./assembly { Assembly, Fluid, Layer }
+import ./assembly { Assembly, Fluid, Layer, Part }
 import ./card { Card }
 import ./clues
+import ./dealer
 import ./mistakes { Mistake }
 import ./pupil { Printed }
 import ./round_numbers { between }
@@ -130,6 +131,29 @@ test "on every card that could be dealt, each mistake's line has just the number
           == numbers_to_quote(mistake, assembly)
       }
     }
+  }
+}
+
+test "on every pipe that could be drawn, the line says just what would resist most if it were flat" {
+  for scene in scenes {
+    for assembly in assemblies_of(scene) {
+      card = Card.of(scene.title, scene.kind, assembly) else continue
+      if not Mistake.flat_pipe.is_tested_by(card) { continue }
+      parts = printed(assembly).piles_if_flat().map(pile => Part.all[pile].phrase)
+      outcome = if parts.size == 1 { "resist most" } else { "tie" }
+      expect clues.clue(:flat_pipe, card).opening.cut('.').0
+        == "If it were flat, {parts.join(" and ")} would {outcome}"
+    }
+  }
+}
+
+test "a student who works every card as flat by hand meets no tie, and gets a card wrong" {
+  set_time_limit(2m)
+  open: List<Mistake> = if each(false, true) { [:flat_pipe] } else { [] }
+  for seed in 0..200 {
+    cards = dealer.deal(seed, Mistake.all, open: open).map(card => printed(card.assembly))
+    expect cards.all(card => card.piles_if_flat().size == 1)
+    expect cards.count(card => not card.piles_if_flat().has(card.right_pile())) >= 1 + open.size
   }
 }
 

@@ -1,9 +1,10 @@
 // Deals hands that tell the likeliest mistakes apart. chooser.stet proposes a hand, and a check
 // here decides whether it will do.
 import random
-import ./assembly { Part }
+import ./assembly { Assembly, Part }
 import ./card { Card, Kind }
 import ./chooser
+import ./heat
 import ./mistakes { Mistake }
 import ./twins
 
@@ -40,6 +41,10 @@ pub fn deal(
   claim every mistake in open {
     result.count(card => mistake.pick(card) != card.answer()) >= 2
   }
+
+  // Someone who treats pipes as flat never has a tie to break, and gets a card wrong.
+  claim every card in result { any part: Part { wins_if_flat(part, card) } }
+  claim any card in result { any part: Part { part != card.answer() and wins_if_flat(part, card) } }
 
   claim has_two_pairs(result)
   claim any random.Rng.shuffle<Card>(_, shuffled) returned _ { result == shuffled }
@@ -95,6 +100,12 @@ fn separates(cards: [Card], suspects: [Mistake]) -> Bool {
 fn is_varied(cards: [Card]) -> Bool {
   Kind.all.all(kind => cards.any(card => card.kind == kind))
     and Part.all.all(part => cards.count(card => card.answer() == part) >= least_pile)
+}
+
+// A lead of less than a billionth could be only rounding, and a tie when it's worked by hand.
+spec fn wins_if_flat(part: Part, card: Card) -> Bool {
+  flat = heat.resistances(Assembly { ..card.assembly, shape: :flat })
+  every other: Part { other == part or flat.at(part) > 1.000000001 * flat.at(other) }
 }
 
 // Seven titles, and two pairs of twins that differ in different ways.

@@ -71,6 +71,21 @@ pub fn Printed.right_pile(self) -> Int {
   [0, 1, 2].max_by(at => parts[at]) else panic("there are three parts")
 }
 
+// The piles that would resist most if the card were flat. It's worked in whole numbers over a common
+// denominator, so that rounding can't make a tie or break one.
+pub fn Printed.piles_if_flat(self) -> List<Int> {
+  (inner, outer) = (thousandths(@inner_h), thousandths(@outer_h))
+  var whole = 1000 * inner * outer
+  for (_, k) in @layers { whole *= thousandths(k) }
+  solid = @layers.sum(((mm, k)) => whole / (1000 * thousandths(k)) * thousandths(mm))
+  parts = [whole / inner * 1000, solid, whole / outer * 1000]
+  [0, 1, 2].filter(at => parts[at] == parts.max())
+}
+
+fn thousandths(number: F64) -> i128 {
+  i128((number * 1000.0).round().to_int() else panic("no card has a number so large"))
+}
+
 pub fn Printed.pile_by_thickness(self) -> Int {
   parts = @resistances()
   if @layers.any(((mm, _)) => mm >= 20.0) { 1 } else if parts[0] >= parts[2] { 0 } else { 2 }
