@@ -42,6 +42,9 @@ its usual words and what on this card was misleading.
 | A pipe is just a rolled-up wall | the ratio of the areas, as the card prints it |
 
 - Where layers tie, the innermost is quoted.
+- A pipe's line also says which part would resist most if it were flat. A pipe whose two largest
+  resistances would then be equal is never dealt. If a saved hand has one, it keeps its score and
+  diagnosis, and its line says that the two would tie.
 - Where the diagnosis is a tie, a card has a line for each of those misconceptions that it's down to.
   Where it's only a hint, the line says "may".
 - No other card has a line. So a slip that happens to match some rule which the diagnosis doesn't
@@ -81,8 +84,8 @@ Two gaps apply to all of these.
   move that the student meant, and that the piles, score and diagnosis are shown as they were worked
   out. A card that's still lifted is marked in the pile that it came from (REVIEWS.md, bug 2).
 - A mistaken rule means the page's version of it, which picks one pile even in a tie. A student with
-  the same misconception may pick another, and so go uncaught. One pipe lets a student who treats
-  pipes as walls score nine of nine, or even finish (REVIEWS.md, bug 1).
+  the same misconception may pick another, and so go uncaught. That can't happen with the mistake
+  about pipes, since no card is dealt on which it has a tie.
 
 **Every dealt card has one clear answer** (card.stet).
 - Proved: on any card that can exist, the answer's calculated resistance is at least 1.5 times that
@@ -138,7 +141,8 @@ Two gaps apply to all of these.
 - Proved: a card that's down to h or to the hot side is under the surface that the mistake blames: the
   one with the lower h (unless they're equal), the bigger h or the hotter fluid.
 - Proved: a card that's down to the mistake about pipes is a pipe. What its line says would resist
-  most "if it were flat" isn't proved, and is wrong for the pipe in bug 1.
+  most or tie "if it were flat" is only tested, by exact fractions, on every pipe that the catalog can
+  draw.
 - Only tested: the words, including "may", and the numbers in them, which are checked for each mistake
   on every card that the catalog can draw. It's also only tested that each card shows its own lines,
   and only once it's marked, that sliders and reloads leave them alone, and that drawings stay level.
@@ -148,6 +152,10 @@ Two gaps apply to all of these.
   least two cards. Each of the seven mistakes gets at least one card wrong, and each open one at least
   two. So following the page's version of a mistaken rule never gives a perfect score. It's proved
   that no hand that fails this check is dealt.
+- Checked on every deal, and proved in the same way: if its cards were flat, each would have one part
+  that resists most, by more than a billionth, and on at least one card that part isn't the answer. So
+  a student who treats every pipe as flat never gets nine of nine. It's only tested that a billionth
+  tells a tie by hand from a lead.
 - Proved: the three likeliest are those that match the most placements of the last sort, with the
   earlier ranking breaking ties. A mistake that was named alone is always among them.
 - Only tested: that the dealer finds such a hand, for all 35 sets of three mistakes, with none open

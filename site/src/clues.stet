@@ -2,6 +2,7 @@
 import ./assembly { Assembly, Part }
 import ./blame
 import ./card { Card }
+import ./heat
 import ./materials { in_sentence }
 import ./mistakes { Mistake }
 import ./numbers
@@ -24,7 +25,7 @@ pub fn clue(mistake: Mistake, card: Card) -> Clue {
     :lowest_h => both_h(assembly, "the lower h pointed to {pile.phrase}")
     :highest_h => both_h(assembly, "the bigger h pointed to {pile.phrase}")
     :hot_side => temperatures(assembly, pile)
-    :flat_pipe => areas(assembly, pile)
+    :flat_pipe => areas(assembly)
   }
 }
 
@@ -86,10 +87,13 @@ fn temperatures(assembly: Assembly, pile: Part) -> Clue {
   }
 }
 
-fn areas(assembly: Assembly, pile: Part) -> Clue {
+// A pipe that would tie isn't dealt, but a saved hand may have one.
+fn areas(assembly: Assembly) -> Clue {
   :pipe(bore_mm) = assembly.shape else panic("the mistake about pipes gets every flat card right")
+  leaders = heat.resistances_if_flat(assembly).leaders().map(part => part.phrase)
+  outcome = if leaders.size == 1 { "resist most" } else { "tie" }
   Clue {
-    opening: "If it were flat, {pile.phrase} would resist most. But the outer surface has ",
+    opening: "If it were flat, {leaders.join(" and ")} would {outcome}. But the outer surface has ",
     quote: pipe_end.times_the_area(assembly, bore_mm),
     ending: " the area of the inner.",
   }

@@ -43,8 +43,13 @@ pub fn deal(
   }
 
   // Someone who treats pipes as flat never has a tie to break, and gets a card wrong.
-  claim every card in result { any part: Part { wins_if_flat(part, card) } }
-  claim any card in result { any part: Part { part != card.answer() and wins_if_flat(part, card) } }
+  claim every card in result {
+    any part: Part { wins_if_flat(part, card) }
+  }
+
+  claim any card in result {
+    any part: Part { part != card.answer() and wins_if_flat(part, card) }
+  }
 
   claim has_two_pairs(result)
   claim any random.Rng.shuffle<Card>(_, shuffled) returned _ { result == shuffled }
@@ -61,11 +66,19 @@ pub fn deal(
 
 fn will_do(cards: [Card], suspects: [Mistake], open: [Mistake]) -> Bool {
   cards.size == hand_size
+    and not cards.any(ties_if_flat)
     and separates(cards, suspects)
     and trips_every_mistake(cards)
     and open.all(mistake => cards.count(card => mistake.is_tested_by(card)) >= 2)
     and is_varied(cards)
     and has_twins(cards)
+}
+
+// A student who treats pipes as flat could break the tie either way, and be right by luck.
+fn ties_if_flat(card: Card) -> Bool {
+  claim result == not wins_if_flat(Mistake.flat_pipe.pick(card), card)
+
+  heat.resistances_if_flat(card.assembly).leaders().size > 1
 }
 
 // Two pairs that differ in different ways, and no other repeated title.
@@ -105,7 +118,9 @@ fn is_varied(cards: [Card]) -> Bool {
 // A lead of less than a billionth could be only rounding, and a tie when it's worked by hand.
 spec fn wins_if_flat(part: Part, card: Card) -> Bool {
   flat = heat.resistances(Assembly { ..card.assembly, shape: :flat })
-  every other: Part { other == part or flat.at(part) > 1.000000001 * flat.at(other) }
+  every other: Part {
+    other == part or flat.at(part) > 1.000000001 * flat.at(other)
+  }
 }
 
 // Seven titles, and two pairs of twins that differ in different ways.

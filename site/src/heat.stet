@@ -26,12 +26,24 @@ pub fn Resistances.largest(self) -> Part {
   if @layers >= @at(surface) { :layers } else { surface }
 }
 
+// The largest, and any part that ties with it. Two resistances that are equal by hand can be parted
+// by rounding here, as 0.005 / 0.2 and 1 / 40 are.
+pub fn Resistances.leaders(self) -> List<Part> {
+  largest = @largest()
+  Part.all.filter(part => part == largest or not (@at(largest) > 1.000000001 * @at(part)))
+}
+
 pub fn resistances(assembly: Assembly) -> Resistances {
   Resistances {
     inner: surface_resistance(assembly.shape, assembly.inner.h, 0.0),
     layers: layer_resistances(assembly).sum(),
     outer: surface_resistance(assembly.shape, assembly.outer.h, thickness_mm(assembly.layers)),
   }
+}
+
+// What they'd be in a wall with the same layers and fluids.
+pub fn resistances_if_flat(assembly: Assembly) -> Resistances {
+  resistances(Assembly { ..assembly, shape: :flat })
 }
 
 // Every resistance in turn: the inner surface, each layer, and the outer surface.

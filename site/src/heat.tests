@@ -1,4 +1,4 @@
-import ./samples { fluid, house_wall, lagged_pipe }
+import ./samples { fluid, house_wall, lagged_pipe, pane, silicone_tube, tied_tube }
 
 fn rounded(numbers: [F64], places: u8) -> Text {
   numbers.map(number => number.to_fixed(places)).join(" ")
@@ -23,6 +23,13 @@ test "heat flows inward when the outside is hotter" {
 test "a very wide pipe behaves like a wall" {
   silo = Assembly { ..house_wall(), shape: :pipe(100000.0) }
   expect rounded(temperatures(silo), 1) == rounded(temperatures(house_wall()), 1)
+}
+
+test "parts that are equal by hand tie for the lead, and a lead of one in a thousand is no tie" {
+  tube = each(tied_tube(), silicone_tube(1.0, 6000.0, 4.0, 50.0))
+  expect resistances_if_flat(tube).leaders() == [:layers, :outer]
+  expect resistances(pane(40.0, 1.0, 40.0)).leaders() == [:inner, :outer]
+  expect resistances(pane(40.0, 1.0, 40.04)).leaders() == [:inner]
 }
 
 test "every resistance is positive, and the drops end at the outer fluid" (assembly: Assembly) {

@@ -1,5 +1,5 @@
 // The mistaken rules that students sort by, and where each would file a card.
-import ./assembly { Assembly, Fluid, Part }
+import ./assembly { Fluid, Part }
 import ./card { Card }
 import ./heat
 
@@ -21,7 +21,7 @@ pub fn Mistake.pick(self, card: Card) -> Part {
     :lowest_h => side_with_more(card, -inner.h, -outer.h)
     :highest_h => unless_layers(card, side_with_more(card, inner.h, outer.h))
     :hot_side => unless_layers(card, side_with_more(card, F64(inner.celsius), F64(outer.celsius)))
-    :flat_pipe => heat.resistances(Assembly { ..assembly, shape: :flat }).largest()
+    :flat_pipe => heat.resistances_if_flat(assembly).largest()
   }
 }
 

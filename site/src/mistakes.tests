@@ -1,4 +1,4 @@
-import ./assembly { Layer }
+import ./assembly { Assembly, Layer }
 import ./lessons
 import ./samples { capillary, card_for, fluid, house_wall, pane, tent, vault_door }
 

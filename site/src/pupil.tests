@@ -71,8 +71,8 @@ pub fn Printed.right_pile(self) -> Int {
   [0, 1, 2].max_by(at => parts[at]) else panic("there are three parts")
 }
 
-// The piles that would resist most if the card were flat. It's worked in whole numbers over a common
-// denominator, so that rounding can't make a tie or break one.
+// The piles that would resist most if the card were flat. It's worked in whole numbers over a
+// common denominator, so that rounding can't make a tie or break one.
 pub fn Printed.piles_if_flat(self) -> List<Int> {
   (inner, outer) = (thousandths(@inner_h), thousandths(@outer_h))
   var whole = 1000 * inner * outer
