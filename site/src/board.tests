@@ -1,6 +1,7 @@
 import test_tabs { BrowserTab, css, open_tab, wait }
+import ./hand { Hand }
 import ./pupil { file_all, titles_in }
-import ./samples { card_for, door, tent }
+import ./samples { card_for, door, house_wall, tent, vault_door }
 import ./staged
 
 with test_tabs
@@ -129,4 +130,46 @@ test "a screen reader can tell twins' controls apart, and they're named like any
 
   tab.click("Put back Door, card 3")
   expect tab.texts(css(".deck .given.part-layers")) == ["Pine, 40 mm k = 0.12"]
+}
+
+const house_handle = "Move House, card 1"
+
+const still_lifted =
+  "Nothing was marked, because a card was still lifted. Check the piles, and press again."
+
+// The house's answer is the layers, but it's under the inner surface. The other eight are right.
+fn open_with_misfiled_house() -> BrowserTab {
+  others = List.filled_by(8, at => card_for(if at % 2 == 0 { tent() } else { vault_door() }))
+  var hand = Hand([card_for(house_wall(), title: "House")] + others)
+  hand.file(0, :inner)
+  for at, card in others { hand.file(at + 1, card.answer()) }
+  staged.open_saved(staged.saved_session(hand))
+}
+
+fn carry_house_by_keys(tab: BrowserTab) {
+  tab.focus(house_handle)
+  for key in ["space", "right"] { tab.press(key) }
+}
+
+test "a click or a tap on Mark marks nothing while a card is lifted, and says why" {
+  set_time_limit(2m)
+  tab = open_with_misfiled_house()
+  carry_house_by_keys(tab)
+  if each(false, true) { tab.tap("Mark my sort") } else { tab.click("Mark my sort") }
+  wait(1s)
+  expect tab.count(css(".score, .mark")) == 0 and tab.is_visible(still_lifted)
+  tab.click("Progress")
+  expect tab.count(css("tbody tr:has(.pips)")) == 0
+}
+
+test "once a lifted card is put down or sent back, one click marks the piles" {
+  set_time_limit(2m)
+  (key, score) = each(("space", "9 of 9 right"), ("escape", "8 of 9 right"))
+  tab = open_with_misfiled_house()
+  carry_house_by_keys(tab)
+  tab.press(key)
+  tab.click("Mark my sort")
+  expect tab.texts(css(".score")) == ["{score}"]
+  tab.click("Progress")
+  expect tab.count(css("tbody tr:has(.pips)")) == 1
 }
