@@ -1,4 +1,4 @@
-import test_tabs { BrowserTab, css, open_tab, wait }
+import test_tabs { BrowserTab, becomes_true, css, open_tab, wait }
 import ./hand { Hand }
 import ./pupil { file_all, titles_in }
 import ./samples { card_for, door, house_wall, tent, vault_door }
@@ -172,4 +172,106 @@ test "once a lifted card is put down or sent back, one click marks the piles" {
   expect tab.texts(css(".score")) == ["{score}"]
   tab.click("Progress")
   expect tab.count(css("tbody tr:has(.pips)")) == 1
+}
+
+type Lift = keys | tapped_handle | mouse | finger
+type Press = mouse | finger | enter | space | screen_reader
+
+// A tapped handle lifts the house where it is. The others carry it to the layers.
+fn lift_house(tab: BrowserTab, lift: Lift) {
+  (house, layers) = (css("[aria-label^=House]"), css(".pile.part-layers ul"))
+  match lift {
+    :keys => carry_house_by_keys(tab)
+    :tapped_handle => tab.tap(house_handle)
+    :mouse => {
+      tab.point_at(house, 140.0, 80.0)
+      tab.pointer_down()
+      tab.point_at(layers, 140.0, 80.0)
+    }
+    :finger => {
+      tab.finger_down(house, 140.0, 80.0)
+      wait(1s)
+      tab.finger_move(layers, 140.0, 80.0)
+    }
+  }
+
+  wait(100ms)
+  expect tab.count(css(".holding")) == 1
+}
+
+fn let_go(tab: BrowserTab, lift: Lift) {
+  match lift {
+    :keys | :tapped_handle => tab.press("escape")
+    :mouse => tab.pointer_up()
+    :finger => tab.finger_up()
+  }
+}
+
+fn press_mark(tab: BrowserTab, press: Press, meanwhile: fn()) {
+  key = if press == :enter { "enter" } else { "space" }
+  match press {
+    :mouse => {
+      tab.point_at("Mark my sort", 60.0, 20.0)
+      tab.pointer_down()
+      meanwhile()
+      tab.pointer_up()
+    }
+    :finger => {
+      tab.finger_down("Mark my sort", 60.0, 20.0, finger: 2)
+      meanwhile()
+      tab.finger_up(finger: 2)
+    }
+    :enter | :space => {
+      tab.focus("Mark my sort")
+      tab.key_down(key)
+      meanwhile()
+
+      // A card that goes back takes the focus, and a held key would lift it again.
+      if tab.is_visible("Mark my sort") { tab.focus("Mark my sort") }
+      tab.key_repeat(key)
+      tab.key_up(key)
+    }
+    // It sends a click, with no key or pointer before it.
+    :screen_reader => {
+      tab.fire_event("Mark my sort", "click")
+      meanwhile()
+    }
+  }
+}
+
+// This goes by where the house is drawn, and not by the list that it's in.
+fn score_as_shown(tab: BrowserTab) -> Text {
+  house = tab.bounding_box(css("[aria-label^=House]"))
+  if house.overlaps(tab.bounding_box(css(".pile.part-layers"))) {
+    "9 of 9 right"
+  } else {
+    "8 of 9 right"
+  }
+}
+
+test "however a card is lifted and Mark is pressed, the hand is only ever marked as it's shown" {
+  set_time_limit(3m)
+  (lift, press) = (Lift.all[each(0..Lift.all.size)], Press.all[each(0..Press.all.size)])
+  if lift == :mouse and press == :mouse { return }
+  lets_go_during_press = each(false, true)
+  tab = open_with_misfiled_house()
+  lift_house(tab, lift)
+  press_mark(tab, press, () => if lets_go_during_press { let_go(tab, lift) })
+  expect becomes_true(1s, () => tab.is_visible(still_lifted))
+  expect tab.count(css(".score, .mark")) == 0
+
+  if not lets_go_during_press { let_go(tab, lift) }
+  wait(600ms)
+  expect tab.count(css(".holding")) == 0
+  shown = score_as_shown(tab)
+  press_mark(tab, press, () => {})
+  expect tab.texts(css(".score")) == [shown]
+  expect becomes_true(1s, () => not tab.is_visible(still_lifted))
+}
+
+test "a card that's lifted in the middle of a press stops it too" {
+  set_time_limit(2m)
+  tab = open_with_misfiled_house()
+  press_mark(tab, :space, () => lift_house(tab, :finger))
+  expect tab.count(css(".score, .mark")) == 0 and tab.is_visible(still_lifted)
 }
