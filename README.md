@@ -82,7 +82,7 @@ included in the finish's totals. They do nothing else toward overcoming or finis
 Two gaps apply to all of these.
 - The proofs cover the rules, and not the screen. It's only tested that a drag or a press makes the
   move that the student meant, and that the piles, score and diagnosis are shown as they were worked
-  out. A card that's still lifted is marked in the pile that it came from (REVIEWS.md, bug 2).
+  out.
 - A mistaken rule means the page's version of it, which picks one pile even in a tie. A student with
   the same misconception may pick another, and so go uncaught. That can't happen with the mistake
   about pipes, since no card is dealt on which it has a tie.
@@ -103,6 +103,10 @@ Two gaps apply to all of these.
 - Proved: **Start over** does nothing until the student has confirmed it.
 - Checked by the compiler: only session.stet can assign a session's hand, and the page saves only to
   make a move, to keep its first hand or to start over.
+- Only tested: that a hand is marked just as it's shown. A press of **Mark my sort** that begins or
+  ends while a card is lifted marks nothing, and a notice says why. A card that was lifted by its
+  handle then goes back to its pile. The tests lift a card by the keys, its handle, a mouse and a
+  finger, and press with a mouse, a finger, Enter, Space and a screen reader's bare click.
 - Only tested: the saving itself, in study.stet. So it's only tested that reloads, a second tab and
   erased storage don't bring marked cards back, that a press in an out-of-date tab does nothing, and
   that a save which can't be read is left alone until the student agrees to erase it.

@@ -272,6 +272,32 @@ test "however a card is lifted and Mark is pressed, the hand is only ever marked
 test "a card that's lifted in the middle of a press stops it too" {
   set_time_limit(2m)
   tab = open_with_misfiled_house()
-  press_mark(tab, :space, () => lift_house(tab, :finger))
+  (press, lift) = each((Press.space, Lift.finger), (Press.mouse, Lift.keys))
+  press_mark(tab, press, () => {
+    lift_house(tab, lift)
+
+    // Lifting a card opens a place in the deck, which moves the button.
+    if press == :mouse { tab.point_at("Mark my sort", 60.0, 20.0) }
+  })
+
   expect tab.count(css(".score, .mark")) == 0 and tab.is_visible(still_lifted)
+}
+
+// The button is at the foot of the screen, just where the reason will be.
+test "on a phone, the card that went back and the reason are both in sight after a slow tap" {
+  set_time_limit(2m)
+  tab = open_with_misfiled_house()
+  tab.resize(390, 660)
+  carry_house_by_keys(tab)
+  wait(500ms)
+  tab.scroll_by(css("html"), 0.0, -5000.0)
+  wait(500ms)
+  tab.finger_down("Mark my sort", each(60.0, 260.0, 295.0), 20.0)
+  wait(250ms)
+  tab.finger_up()
+  wait(1s)
+  for target in ["{house_handle}", css("[data-kind=warning]", showing: still_lifted)] {
+    box = tab.bounding_box(target)
+    expect 0.0 <= box.y and box.y + box.height <= 660.0
+  }
 }
