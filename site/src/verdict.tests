@@ -2,7 +2,7 @@ import test_tabs { BrowserTab, css, open_tab }
 import ./assembly { Assembly, Part }
 import ./dealer
 import ./pupil { file_all, in_review_order }
-import ./samples { card_for, house_wall, tent, vault_door }
+import ./samples { card_for, house_wall, silicone_tube, tent, vault_door }
 import ./staged
 
 with test_tabs
@@ -105,6 +105,16 @@ test "each mistake gets its own name and lesson, and no other is named" {
   expect tab.texts(css(".belief")) == ["“{belief}.”"] and mentioned(tab) == [mistake]
   expect tab.has_text(css(".belief + p"), flaw) and tab.has_text(css(".advice"), advice)
   expect tab.is_visible("It will have cards where this rule leads you astray.")
+}
+
+// Its resistances are 0.133, 1.43 and 0.884.
+test "a student who files a tube under its outer surface is advised to weigh its layers too" {
+  tube = silicone_tube(1.2, 2000.0, 3.0, 50.0)
+  tab = mark_sort([(tube, :outer), (tent(), :inner), (house_wall(), :layers)])
+  expect mentioned(tab).has(:flat_pipe)
+  advice = tab.texts(css(".advice")).filter(text => text.starts_with("For a pipe,"))
+  expect advice.size == 1 and advice[0].contains("layer")
+  expect advice[0].split_text(". ").list().size <= 2
 }
 
 test "a lead of two cards is more than a hint, and the runner-up stays anonymous" {
