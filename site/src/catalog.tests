@@ -3,10 +3,10 @@ import ./assembly { Assembly, Fluid, Layer, Part }
 import ./card { Card }
 import ./clues
 import ./dealer
+import ./lessons
 import ./mistakes { Mistake }
-import ./pupil { Printed }
 import ./round_numbers { between }
-import ./samples { door, granite_wall }
+import ./samples { door, granite_wall, printed }
 import ./twins { Way }
 
 fn cards_from(scene: Scene) -> List<Card> {
@@ -65,18 +65,6 @@ fn untwisted_assemblies(scene: Scene) -> List<Assembly> {
 
   (narrowest, widest) = scene.bore else return flat
   between(narrowest, widest).flat_map(bore => flat.map(it => Assembly { ..it, shape: :pipe(bore) }))
-}
-
-fn printed(assembly: Assembly) -> Printed {
-  Printed {
-    title: "",
-    bore: if assembly.shape is :pipe(bore) { bore } else { none },
-    inner_h: assembly.inner.h,
-    layers: assembly.layers.map(layer => (F64(layer.mm), F64(layer.k))),
-    outer_h: assembly.outer.h,
-    temperatures: [],
-    lines: [],
-  }
 }
 
 test "a scene is drawn only with its own numbers" {
@@ -155,6 +143,23 @@ test "a student who works every card as flat by hand meets no tie, and gets a ca
     expect cards.all(card => card.piles_if_flat().size == 1)
     expect cards.count(card => not card.piles_if_flat().has(card.right_pile())) >= 1 + open.size
   }
+}
+
+test "on every card that a mistake gets wrong, its advice leads to the right pile" {
+  set_time_limit(2m)
+  var followed = Set<Mistake>()
+  for scene in scenes {
+    for assembly in assemblies_of(scene) {
+      card = Card.of(scene.title, scene.kind, assembly) else continue
+      for mistake in Mistake.all.filter(it => it.is_tested_by(card)) {
+        pile = printed(assembly).pile_by_advice(lessons.advice(mistake)) else continue
+        expect Part.all[pile] == card.answer()
+        followed.add(mistake)
+      }
+    }
+  }
+
+  expect Mistake.all.filter(it => not followed.has(it)) == [:hot_side]
 }
 
 fn twins_from(scene: Scene, draws: Int = 400) -> List<(Card, Card)> {

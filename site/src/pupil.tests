@@ -66,10 +66,7 @@ pub fn Printed.selector(self, tab: BrowserTab) -> Text {
     else panic("no card on the screen has those numbers")
 }
 
-pub fn Printed.right_pile(self) -> Int {
-  parts = @resistances()
-  [0, 1, 2].max_by(at => parts[at]) else panic("there are three parts")
-}
+pub fn Printed.right_pile(self) -> Int { largest(@resistances()) }
 
 // The piles that would resist most if the card were flat. It's worked in whole numbers over a
 // common denominator, so that rounding can't make a tie or break one.
@@ -89,6 +86,35 @@ fn thousandths(number: F64) -> i128 {
 pub fn Printed.pile_by_thickness(self) -> Int {
   parts = @resistances()
   if @layers.any(((mm, _)) => mm >= 20.0) { 1 } else if parts[0] >= parts[2] { 0 } else { 2 }
+}
+
+// Does just what the words say, so advice that's reworded has to be read afresh here. It's none if
+// they're for another shape, or give no sum to do.
+pub fn Printed.pile_by_advice(self, advice: Str) -> Int? {
+  if advice.starts_with("For a flat wall,") and @bore is not none { return none }
+  (inner, solid, outer) =
+    (1.0 / @inner_h, @layers.sum(((mm, k)) => mm / 1000.0 / k), 1.0 / @outer_h)
+  match advice {
+    "For a flat wall, divide each thickness, in meters, by its k. Then compare the sum with 1/h."
+        | "For a flat wall, work out 1/h for each side first, and then see whether the layers' L/k can beat it." => {
+      largest([inner, solid, outer])
+    }
+    "For a flat wall, find the lower h, and then check its 1/h against the layers' L/k." => {
+      largest(if @inner_h < @outer_h { [inner, solid, 0.0] } else { [0.0, solid, outer] })
+    }
+    "For a flat wall, turn each h upside down before you compare them." =>
+      largest([inner, 0.0, outer])
+    "Cover up the temperatures. You never need them to file a card." => none
+    "For a pipe, multiply each h by the diameter on its side. The smaller product resists more." => {
+      bore = try @bore
+      if @inner_h * bore < @outer_h * (bore + 2.0 * @layers.sum(it => it.0)) { 0 } else { 2 }
+    }
+    else => panic("the pupil hasn't read this advice")
+  }
+}
+
+fn largest(parts: [F64]) -> Int {
+  [0, 1, 2].max_by(at => parts[at]) else panic("there are three parts")
 }
 
 // Files the rest of the deck, and returns its cards in the order that they came.

@@ -2,6 +2,7 @@
 import ./assembly { Assembly, Celsius, Fluid, Layer, Measure }
 import ./card { Card }
 import ./materials { Material }
+import ./pupil { Printed }
 
 pub fn fluid(celsius: Celsius, h: Measure) -> Fluid {
   Fluid { medium: if h < 200.0 { :moving_air } else { :flowing_water }, celsius, h }
@@ -40,6 +41,19 @@ pub fn pane(inner_h: Measure, mm: Measure, outer_h: Measure) -> Assembly {
 pub fn card_for(assembly: Assembly, title: Str = "Sample") -> Card {
   kind: card.Kind = if assembly.shape is :flat { :wall } else { :pipe }
   Card.of(title, kind, assembly) else panic("the sample is a near tie")
+}
+
+// The numbers that the pupil would read off its card.
+pub fn printed(assembly: Assembly) -> Printed {
+  Printed {
+    title: "",
+    bore: if assembly.shape is :pipe(bore) { bore } else { none },
+    inner_h: assembly.inner.h,
+    layers: assembly.layers.map(layer => (F64(layer.mm), F64(layer.k))),
+    outer_h: assembly.outer.h,
+    temperatures: [],
+    lines: [],
+  }
 }
 
 // It's thick, but its resistances are 0.025, 0.004 and 0.125.
