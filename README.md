@@ -132,6 +132,9 @@ Two gaps apply to all of these.
   surface, it's the one that its lesson says. The mistake about pipes gets every flat card right.
 - Only tested: the rest of where each mistake files a card, including where the mistake about pipes
   files a pipe. So are the lessons' words, and which diagnoses are called hints.
+- Only tested: that a mistake's advice, followed to the letter, gives the right pile. It's tried on
+  every card in the catalog that the mistake gets wrong, if the advice is for that shape and has a sum
+  to do. The advice on pipes compares all three parts, and is also tried on generated pipes.
 
 **A card's line fits the pile where it was filed, and quotes only that card's numbers**
 (blame.stet, clues.stet).

@@ -28,5 +28,5 @@ pub table advice(mistake: Mistake) -> Str {
   :lowest_h               => "For a flat wall, find the lower h, and then check its 1/h against the layers' L/k."
   :highest_h              => "For a flat wall, turn each h upside down before you compare them."
   :hot_side               => "Cover up the temperatures. You never need them to file a card."
-  :flat_pipe              => "For a pipe, multiply each h by the diameter on its side. The smaller product resists more."
+  :flat_pipe              => "For a pipe, find 1/(hπd) at each surface, with its diameter d in meters. Add up each layer's ln(outer d / inner d)/(2πk), and pick the largest of the three."
 }

@@ -55,7 +55,7 @@ test "the lesson about the lowest h says nothing that a bare steel capillary dis
 // Comparing h or L/k without the areas is itself one of the mistakes.
 test "advice to use h or k says which shape it's for" {
   advice = lessons.advice(Mistake.all[each(0..Mistake.all.size)])
-  if [" h ", " k.", "1/h", "L/k"].any(symbol => advice.contains(symbol)) {
+  if [" h ", " k.", "1/h", "L/k", "hπd"].any(symbol => advice.contains(symbol)) {
     expect advice.starts_with("For a flat wall,") or advice.starts_with("For a pipe,")
   }
 }

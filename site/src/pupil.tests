@@ -1,5 +1,6 @@
 // A student for the page tests, who knows only what's on the screen. The sums are written out again
 // here on purpose, so that they share nothing with heat.stet.
+import math { pi }
 import test_tabs { BrowserTab, css }
 
 pub const piles: List<Text> = ["Inner surface", "Solid layers", "Outer surface"]
@@ -105,9 +106,15 @@ pub fn Printed.pile_by_advice(self, advice: Str) -> Int? {
     "For a flat wall, turn each h upside down before you compare them." =>
       largest([inner, 0.0, outer])
     "Cover up the temperatures. You never need them to file a card." => none
-    "For a pipe, multiply each h by the diameter on its side. The smaller product resists more." => {
-      bore = try @bore
-      if @inner_h * bore < @outer_h * (bore + 2.0 * @layers.sum(it => it.0)) { 0 } else { 2 }
+    "For a pipe, find 1/(hπd) at each surface, with its diameter d in meters. Add up each layer's ln(outer d / inner d)/(2πk), and pick the largest of the three." => {
+      inner_d = (try @bore) / 1000.0
+      var d = inner_d, layers = 0.0
+      for (mm, k) in @layers {
+        layers += ((d + 2.0 * mm / 1000.0) / d).ln() / (2.0 * pi * k)
+        d += 2.0 * mm / 1000.0
+      }
+
+      largest([1.0 / (@inner_h * pi * inner_d), layers, 1.0 / (@outer_h * pi * d)])
     }
     else => panic("the pupil hasn't read this advice")
   }

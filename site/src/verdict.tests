@@ -94,7 +94,7 @@ table lesson_words(mistake: Mistake) -> (Str, Str, Str) {
   :lowest_h    => ("The side with the lowest h always wins", "never weighs it", "the lower h")
   :highest_h   => ("A bigger h resists more", "the larger h", "upside down")
   :hot_side    => ("Heat is held up on the hot side", "meets first", "Cover up")
-  :flat_pipe   => ("A pipe is just a rolled-up wall", "a narrow pipe", "by the diameter")
+  :flat_pipe   => ("A pipe is just a rolled-up wall", "a narrow pipe", "its diameter")
 }
 
 test "each mistake gets its own name and lesson, and no other is named" {
