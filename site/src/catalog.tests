@@ -6,7 +6,7 @@ import ./dealer
 import ./lessons
 import ./mistakes { Mistake }
 import ./round_numbers { between }
-import ./samples { door, granite_wall, printed }
+import ./samples { boiling_coil, door, granite_wall, printed }
 import ./twins { Way }
 
 fn cards_from(scene: Scene) -> List<Card> {
@@ -160,6 +160,10 @@ test "on every card that a mistake gets wrong, its advice leads to the right pil
   }
 
   expect Mistake.all.filter(it => not followed.has(it)) == [:hot_side]
+}
+
+test "the coil that would boil its bath can't be drawn, alone or as a twin" {
+  expect not scenes.any(scene => assemblies_of(scene).has(boiling_coil()))
 }
 
 fn twins_from(scene: Scene, draws: Int = 400) -> List<(Card, Card)> {

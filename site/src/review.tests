@@ -1,6 +1,8 @@
 import test_tabs { BrowserTab, css, open_tab }
 import ./pupil { Printed, file_all, in_review_order, numbers_at, titles_in }
-import ./samples { card_for, glass_capillary, hot_water_pipe, house_wall, pane, tent, vault_door }
+import ./samples {
+  boiling_coil, card_for, glass_capillary, hot_water_pipe, house_wall, pane, tent, vault_door,
+}
 import ./staged
 
 with test_tabs
@@ -160,4 +162,10 @@ test "each mark and each column of the evidence belongs to its own card" {
   for at, title in titles_in(tab, ".review") {
     expect tab.attribute(css("[aria-label^=Your] .tile:nth-child({at + 1})"), "data-tip") == title
   }
+}
+
+test "a saved coil that would boil its bath keeps its numbers and its answer" {
+  tab = staged.open_marked([(card_for(boiling_coil()), :outer)])
+  expect tab.texts(css(".at-face"))[1] == "127.3°"
+  expect tab.texts(css(".mark")) == ["You chose the outer surface, which is right."]
 }

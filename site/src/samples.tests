@@ -131,3 +131,13 @@ pub fn silicone_tube(
 
 // Its resistances are 0.0424, 1.17 and 0.612. If it were flat, the last two would both be 0.025.
 pub fn tied_tube() -> Assembly { silicone_tube(3.0, 2500.0, 5.0, 40.0) }
+
+// Its outer face is at 127.3 °C, in still water.
+pub fn boiling_coil() -> Assembly {
+  Assembly {
+    shape: :pipe(20.0),
+    inner: Fluid { medium: :steam, celsius: 130, h: 12000.0 },
+    layers: [Layer(:stainless, 1.0)],
+    outer: Fluid { medium: :still_water, celsius: 60, h: 250.0 },
+  }
+}
