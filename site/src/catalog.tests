@@ -166,6 +166,20 @@ test "the coil that would boil its bath can't be drawn, alone or as a twin" {
   expect not scenes.any(scene => assemblies_of(scene).has(boiling_coil()))
 }
 
+test "no card that could be drawn has a face above 100 °C against water that isn't boiling" {
+  for scene in scenes {
+    for assembly in assemblies_of(scene) {
+      (inner, outer, drops) = (assembly.inner, assembly.outer, printed(assembly).drops())
+      for (fluid, face) in [
+        (inner, F64(inner.celsius) - drops[0]),
+        (outer, F64(outer.celsius) + drops[2]),
+      ] {
+        if fluid.medium is :still_water | :flowing_water | :sea_water { expect face <= 100.0 }
+      }
+    }
+  }
+}
+
 fn twins_from(scene: Scene, draws: Int = 400) -> List<(Card, Card)> {
   var rng = random.new(1), pairs = List<(Card, Card)>()
   for _ in 0..draws {

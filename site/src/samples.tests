@@ -51,7 +51,7 @@ pub fn printed(assembly: Assembly) -> Printed {
     inner_h: assembly.inner.h,
     layers: assembly.layers.map(layer => (F64(layer.mm), F64(layer.k))),
     outer_h: assembly.outer.h,
-    temperatures: [],
+    temperatures: [F64(assembly.inner.celsius), F64(assembly.outer.celsius)],
     lines: [],
   }
 }
