@@ -95,6 +95,8 @@ Two gaps apply to all of these.
 - Only tested: that the resistances are calculated correctly. The tests use sums done by hand, and a
   second calculation, which reads its numbers off the screen and is also run on every set of numbers
   that the catalog can draw.
+- Only tested, on all those sets of numbers: no face is above 100 °C against still, flowing or sea
+  water. A saved hand or the sliders can still show one.
 
 **Each card is marked once** (hand.stet, session.stet, app.stet).
 - Proved: filing and marking never change a hand's cards. Marking succeeds just when every card is

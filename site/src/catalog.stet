@@ -307,7 +307,7 @@ const pipes: List<Scene> = [
     title: "Steam coil in a plating bath",
     kind: :pipe,
     bore: (10.0, 20.0),
-    inner: (:steam, 130),
+    inner: (:steam, 100),
     outer: (:still_water, 60),
     layers: [(:stainless, 1.0, 2.0)],
     twist: :material(0, :ptfe),
