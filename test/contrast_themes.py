@@ -1,5 +1,5 @@
 #!/usr/bin/env python3
-"""Reads the built page's pixels with a dark and a light contrast theme.
+"""With a dark or a light contrast theme, all text can be read, and what's picked out stands out.
 
 It's a script because a page test can't force colors or read a screenshot.
 """
@@ -8,6 +8,7 @@ import http.server
 import json
 import os
 import shutil
+import statistics
 import subprocess
 import sys
 import tempfile
@@ -77,12 +78,24 @@ def wall(title, material, mm, k, outside=("wind", 50)):
     return {"title": title, "kind": "wall", "assembly": assembly}
 
 
-CARDS = [wall("Mountain hut wall", "concrete", 100, 1.4), wall("Mountain hut wall", "pine", 100, 0.12)]
+# There are twins of each kind. With all under the layers, there's a diagnosis and wrong cards' lines too.
+CARDS = [
+    wall("Mountain hut wall", "concrete", 100, 1.4),
+    wall("Mountain hut wall", "pine", 100, 0.12),
+    wall("Barn wall", "granite", 100, 2.8),
+    wall("Barn wall", "granite", 600, 2.8),
+    wall("Door", "steel", 40, 45),
+    wall("Door", "steel", 40, 45, outside=("still_air", 5)),
+]
 SESSION = {"hand": {"placements": [{"card": card, "pile": "layers"} for card in CARDS]}, "ranking": []}
-PICKED_OUT = ["concrete (k = 1.4)", "pine (k = 0.12)", "Concrete", "k = 1.4", "Pine", "k = 0.12"]
+PICKED_OUT = [
+    *["concrete (k = 1.4)", "pine (k = 0.12)", "Concrete", "k = 1.4", "Pine", "k = 0.12"],
+    *["100 mm of granite", "600 mm of granite", "100 mm", "600 mm"],
+    *["strong wind outside (h = 50)", "still air outside (h = 5)", "Strong wind", "h = 50", "Still air", "h = 5"],
+]
 
-# Gives the colors behind and in each run of text. It looks at the middle of the run, so that an
-# edge of another color isn't taken for the letters.
+# Gives each run of text, with the commonest color in its box and all the colors in its middle. The
+# edges are left out there, so that a border isn't taken for the letters.
 READ_TEXT = """async (png, root) => {
   const image = await createImageBitmap(new Blob([Uint8Array.from(atob(png), c => c.charCodeAt(0))]));
   const canvas = new OffscreenCanvas(image.width, image.height).getContext("2d", { willReadFrequently: true });
@@ -105,7 +118,7 @@ READ_TEXT = """async (png, root) => {
     range.selectNode(node);
     const { x, y, width, height } = [...range.getClientRects()].sort((a, b) => b.width - a.width)[0];
     const colors = colorsIn(x + width * 0.1, y + height * 0.25, width * 0.8, height * 0.5);
-    runs.push({ text: node.data, colors, is_picked: !!parent.closest("mark") });
+    runs.push({ text: node.data, colors, behind: colorsIn(x, y, width, height)[0], is_picked: !!parent.closest("mark") });
   }
   return runs;
 }"""
@@ -134,14 +147,21 @@ def faults_with(tab, url, scheme):
     tab.call("Page.navigate", url=f"{url}/icon.svg")
     tab.run(f"localStorage.setItem('session', {json.dumps(json.dumps(SESSION))})")
     tab.call("Page.navigate", url=url)
+    runs = read_text(tab, ".page:has(.board)")
     tab.click(".hand-in button")
-    tab.wait_for(".review")
-    runs = read_text(tab, "body")
+    runs += read_text(tab, ".page:has(.review)")
     assert tab.run("[...document.querySelectorAll('mark')].map(it => it.textContent)") == PICKED_OUT
+    for button in ["#card-1 .open", "[aria-label=Formulas]", "[aria-label=Progress]"]:
+        tab.call("Page.navigate", url=url)
+        tab.click(button)
+        runs += read_text(tab, "dialog[open]")
 
+    plain = statistics.mode(run["behind"] for run in runs)
     for run in runs:
-        if run["is_picked"] and contrast(run["colors"]) < 4.5:
+        if contrast(run["colors"]) < 4.5:
             yield f"{scheme}: {run['text']!r} can't be read"
+        if run["is_picked"] and run["behind"] == plain:
+            yield f"{scheme}: {run['text']!r} isn't picked out"
 
 
 class QuietHandler(http.server.SimpleHTTPRequestHandler):
