@@ -21,7 +21,7 @@ There's no server. Your hand and your results are kept in the browser.
 The page is written in Stet, whose pages are experimental. It has only been tried in Chromium.
 
     stet run --watch    # serves the page
-    stet test           # runs the tests, some of them in Chromium
+    stet test           # runs the tests, some of them in Chromium; --scripts adds contrast themes
     stet prove          # proves the claims
     stet release        # writes the site to site/dist
 
@@ -205,6 +205,9 @@ Two gaps apply to all of these.
   It's never a fixed one, or one that was kept from an earlier press.
 - Only tested: that starting over and dealing really show those new cards, and that hands have few
   cards in common. Nothing stops chance from repeating a card.
+
+With a dark or a light contrast theme, every picked-out phrase can be read and still stands out. That's
+only tested, from the pixels that Chromium draws when it emulates one (test/contrast_themes.py).
 
 The drawings, the labels, the working, dragging and the keys are only tested. Nothing checks the
 typical values of h and k against a reference.

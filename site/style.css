@@ -33,6 +33,11 @@ mark {
   box-decoration-break: clone;
 }
 
+/* Otherwise the browser can paint the page's color behind a mark's letters, which may be black too. */
+@media (forced-colors: active) {
+  mark { forced-color-adjust: none; outline: 1px solid CanvasText; background: Mark; color: MarkText }
+}
+
 /* Each part keeps its color wherever it's mentioned or drawn. */
 .part-inner { --part: var(--inner) }
 .part-layers { --part: var(--layers) }
