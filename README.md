@@ -106,8 +106,8 @@ Two gaps apply to all of these.
 - Checked by the compiler: only session.stet can assign a session's hand, and the page saves only to
   make a move, to keep its first hand or to start over.
 - Only tested: that a hand is marked just as it's shown. A press of **Mark my sort** that begins or
-  ends while a card is lifted marks nothing, and a notice says why. A card that was lifted by its
-  handle then goes back to its pile. The tests lift a card by the keys, its handle, a mouse and a
+  ends while a card is lifted marks nothing, and a notice says why. The card goes back to its pile,
+  unless it's being dragged. The tests lift a card by the keys, a tap on its handle, a mouse and a
   finger, and press with a mouse, a finger, Enter, Space and a screen reader's bare click.
 - Only tested: the saving itself, in study.stet. So it's only tested that reloads, a second tab and
   erased storage don't bring marked cards back, that a press in an out-of-date tab does nothing, and
@@ -161,10 +161,10 @@ Two gaps apply to all of these.
   least two cards. Each of the seven mistakes gets at least one card wrong, and each open one at least
   two. So following the page's version of a mistaken rule never gives a perfect score. It's proved
   that no hand that fails this check is dealt.
-- Checked on every deal, and proved in the same way: if its cards were flat, each would have one part
-  that resists most, by more than a billionth, and on at least one card that part isn't the answer. So
-  a student who treats every pipe as flat never gets nine of nine. It's only tested that a billionth
-  tells a tie by hand from a lead.
+- Checked on every deal: if the cards were flat, each would have one part that resists most, and on at
+  least one card that part wouldn't be the answer. So a student who treats every pipe as flat never
+  gets nine of nine. It's proved that no hand that fails this check is dealt. A lead of a billionth or
+  less counts as a tie, and it's only tested that this finds the ties that a sum by hand would.
 - Proved: the three likeliest are those that match the most placements of the last sort, with the
   earlier ranking breaking ties. A mistake that was named alone is always among them.
 - Only tested: that the dealer finds such a hand, for all 35 sets of three mistakes, with none open

@@ -1,5 +1,8 @@
 # Reviews
 
+Each review describes the page as it was then. Bugs 1 to 3, the advice about pipes and the boiling coil
+have since been fixed.
+
 ## 2027-01-08, at 6404676
 
 Two bugs, both seen in the built page in Chromium.
