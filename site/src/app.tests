@@ -3,6 +3,7 @@ import ./dealer
 import ./hand { Hand }
 import ./mistakes { Mistake }
 import ./pupil { file_all, working_of }
+import ./sorts { filed_under, hand_of }
 import ./staged
 
 with test_tabs
@@ -121,13 +122,8 @@ test "random use breaks nothing, before or after marking" {
 type Activity = reading | trying_numbers | dragging | carrying_by_keys
 
 fn hand_for(seed: Int, is_marked: Bool) -> Hand {
-  var hand = Hand(dealer.deal(seed, Mistake.all))
-  if is_marked {
-    for index in 0..9 { hand.file(index, :layers) }
-    expect hand.mark()
-  }
-
-  hand
+  cards = dealer.deal(seed, Mistake.all)
+  if is_marked { hand_of(filed_under(:layers, cards), is_marked: true) } else { Hand(cards) }
 }
 
 test "nothing that a student was doing to one hand carries over to a hand that replaces it" {

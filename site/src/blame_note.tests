@@ -1,12 +1,13 @@
 import test_tabs { BrowserTab, css, wait }
-import ./assembly { Assembly, Layer, Part }
+import ./assembly { Assembly, Layer }
 import ./card { Card }
-import ./hand { Hand }
+import ./hand { Placement }
 import ./mistakes { Mistake }
 import ./round_numbers
 import ./samples {
   card_for, door, furnace_door, granite_wall, house_wall, oil_line, pane, tent, tied_tube,
 }
+import ./sorts { filed, filed_by, filed_right, filed_under, hand_of, placed }
 import ./staged
 
 with test_tabs
@@ -38,12 +39,8 @@ fn nine_cards() -> List<Card> {
   ]
 }
 
-fn sort_by(mistake: Mistake) -> List<(Card, Part)> {
-  nine_cards().map(card => (card, mistake.pick(card)))
-}
-
 fn mark_by(mistake: Mistake) -> BrowserTab {
-  tab = staged.open_marked(sort_by(mistake))
+  tab = staged.open_marked(filed_by(mistake, nine_cards()))
   expect tab.texts(css(".belief")) == ["“{lessons.belief(mistake)}.”"]
   tab
 }
@@ -105,8 +102,8 @@ test "a hint says may, and a pipe's line gives the ratio that its card prints" {
 }
 
 test "a saved tube that would tie if it were flat keeps its marks, and its line calls it a tie" {
-  var sort = nine_cards().map(card => (card, card.answer()))
-  sort[7] = (card_for(tied_tube(), title: "Tube"), :outer)
+  var sort = filed_right(nine_cards())
+  sort[7] = placed(card_for(tied_tube(), title: "Tube"), :outer)
   tab = staged.open_marked(sort)
   expect tab.texts(css(".score")) == ["8 of 9 right"]
     and tab.is_visible("By a single card, your sort hints at")
@@ -118,14 +115,12 @@ test "a saved tube that would tie if it were flat keeps its marks, and its line 
 }
 
 // Going by thickness explains all but the window, and blaming every solid all but the tent.
-fn tied_sort() -> List<(Card, Part)> {
-  [
-    (steel_door(), Part.layers),
-    (pine_door(), Part.layers),
-    (card_for(pane(8.0, 5.0, 30.0), title: "Window"), Part.layers),
-    (card_for(tent()), Part.inner),
-    (card_for(furnace_door()), Part.layers),
-  ] + List.filled(4, (card_for(house_wall()), Part.layers))
+fn tied_sort() -> List<Placement> {
+  window = card_for(pane(8.0, 5.0, 30.0), title: "Window")
+  filed_under(:layers, [steel_door(), pine_door(), window])
+    + filed(1, tent(), :inner)
+    + filed(1, furnace_door(), :layers)
+    + filed(4, house_wall(), :layers)
 }
 
 test "in a tie, a card gives each misconception that would file it there" {
@@ -136,23 +131,23 @@ test "in a tie, a card gives each misconception that would file it there" {
 }
 
 test "in a tie that's only a hint, both lines say may" {
-  tab = staged.open_marked([(steel_door(), :layers), (pine_door(), :layers)])
+  tab = staged.open_marked(filed_under(:layers, [steel_door(), pine_door()]))
   expect lines_on(tab, steel).map(line => line.cut_text("“").0)
     == ["You may have thought ", "You may have thought "]
 }
 
 test "a wrong card that no rule would file there has no line, though its twin has" {
-  var sort = sort_by(:thickest)
-  sort[1].1 = :outer
+  var sort = filed_by(:thickest, nine_cards())
+  sort[1].pile = :outer
   tab = staged.open_marked(sort)
   expect tab.count(css(".wrong[aria-label=\"{pine}\"]")) == 1
   expect lines_on(tab, pine) == [] and lines_on(tab, steel) == [steel_is_thick]
 }
 
 test "a perfect hand has no lines, and nor has one with a slip that's given no name" {
-  var sort = nine_cards().map(card => (card, card.answer()))
+  var sort = filed_right(nine_cards())
   has_slip = each(false, true)
-  if has_slip { sort[0].1 = :layers }
+  if has_slip { sort[0].pile = :layers }
   tab = staged.open_marked(sort)
   expect tab.count(css(".wrong")) == (if has_slip { 1 } else { 0 }) and all_lines(tab) == []
 }
@@ -172,8 +167,7 @@ test "the sliders and a reload leave the lines alone" {
 }
 
 test "a saved hand has its lines if it's marked, and none until then" {
-  var hand = Hand(nine_cards())
-  for index, (_, pile) in sort_by(:thickest) { hand.file(index, pile) }
+  var hand = hand_of(filed_by(:thickest, nine_cards()))
   tab = staged.open_saved(staged.saved_session(hand))
   expect tab.is_visible("Mark my sort") and all_lines(tab) == []
   expect hand.mark()

@@ -1,7 +1,7 @@
 import test_tabs { BrowserTab, becomes_true, css, open_tab, wait }
-import ./hand { Hand }
 import ./pupil { file_all, titles_in }
 import ./samples { card_for, door, house_wall, tent, vault_door }
+import ./sorts { filed_right, placed }
 import ./staged
 
 with test_tabs
@@ -140,10 +140,7 @@ const still_lifted =
 // The house's answer is the layers, but it's under the inner surface. The other eight are right.
 fn open_with_misfiled_house() -> BrowserTab {
   others = List.filled_by(8, at => card_for(if at % 2 == 0 { tent() } else { vault_door() }))
-  var hand = Hand([card_for(house_wall(), title: "House")] + others)
-  hand.file(0, :inner)
-  for at, card in others { hand.file(at + 1, card.answer()) }
-  staged.open_saved(staged.saved_session(hand))
+  staged.open_filed([placed(card_for(house_wall(), title: "House"), :inner)] + filed_right(others))
 }
 
 fn carry_house_by_keys(tab: BrowserTab) {

@@ -1,9 +1,8 @@
 import test_tabs { BrowserTab, css, open_tab, wait }
 import ./dealer
-import ./hand { Placement }
 import ./mistakes { Mistake }
 import ./pupil { file_all, titles_in, working_of }
-import ./sorts { all_under_layers, capillaries_in, scoring }
+import ./sorts { all_under_layers, capillaries_in, filed_by, filed_right, scoring }
 import ./staged { mark_next }
 
 with test_tabs
@@ -164,15 +163,13 @@ test "a finish with all seven mistakes overcome fits a small phone" {
   tab = open_tab("/")
   tab.resize(340, 700)
   for mistake in Mistake.all {
-    cards = dealer.deal(1, [mistake], open: Mistake.all)
-    mark_next(tab, cards.map(card => Placement { card, pile: mistake.pick(card) }))
+    mark_next(tab, filed_by(mistake, dealer.deal(1, [mistake], open: Mistake.all)))
     wait(1s)
     expect not tab.overflows_horizontally(css("html"))
   }
 
   for _ in 0..2 {
-    mark_next(tab, dealer.deal(2, [], open: Mistake.all)
-      .map(card => Placement { card, pile: card.answer() }))
+    mark_next(tab, filed_right(dealer.deal(2, [], open: Mistake.all)))
     wait(2s)
   }
 

@@ -2,6 +2,7 @@ import json
 import test_tabs { open_tab }
 import ./pupil { file_all }
 import ./session { Session }
+import ./sorts { play }
 import ./twins
 
 // The deck from the top down.
@@ -15,11 +16,8 @@ fn answers_in(session: Session) -> List<Part> { deck_of(session).map(card => car
 fn second_hand(seed: Int) -> Session {
   var session = Session(seed)
   mistake = Mistake.all[seed % Mistake.all.size]
-  for index, placement in copy session.hand.placements {
-    expect session.apply(:file(index, mistake.pick(placement.card), none), copy session)
-  }
-
-  expect session.apply(:mark, copy session) and session.apply(:deal_next(-1 - seed), copy session)
+  play(edit session, card => mistake.pick(card))
+  expect session.apply(:deal_next(-1 - seed), copy session)
   session
 }
 

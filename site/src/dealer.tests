@@ -1,6 +1,6 @@
 import ./catalog
 import ./diagnosis
-import ./hand { Placement }
+import ./sorts { filed_by }
 
 test "there's a hand for any three suspects, even with every mistake open, and it's found long before the dealer gives up" {
   set_time_limit(2m)
@@ -45,16 +45,11 @@ test "a student who follows one mistake has just that one named by their second 
   set_time_limit(2m)
   mistake = Mistake.all[each(0..Mistake.all.size)]
   for seed in 0..20 {
-    first = sort_by_rule(deal(seed, Mistake.all), mistake)
+    first = filed_by(mistake, deal(seed, Mistake.all))
     ranking = diagnosis.rank(first, Mistake.all)
-    second =
-      sort_by_rule(deal(seed + 100, ranking, recent: first.map(it => it.card.title)), mistake)
+    second = filed_by(mistake, deal(seed + 100, ranking, recent: first.map(it => it.card.title)))
     expect diagnosis.diagnose(second) == [mistake]
   }
-}
-
-fn sort_by_rule(cards: [Card], mistake: Mistake) -> List<Placement> {
-  cards.map(card => Placement { card, pile: mistake.pick(card) })
 }
 
 // Everything that's printed on a card, a feature at a time, with the way in which twins may differ
@@ -117,8 +112,7 @@ test "a student who follows one mistake has it named alone in at least 180 of 20
   set_time_limit(2m)
   hands = List.filled_by(200, seed => deal(seed, Mistake.all))
   for mistake in Mistake.all {
-    expect hands.count(cards => diagnosis.diagnose(sort_by_rule(cards, mistake)) == [mistake])
-      >= 180
+    expect hands.count(cards => diagnosis.diagnose(filed_by(mistake, cards)) == [mistake]) >= 180
   }
 }
 

@@ -1,10 +1,11 @@
 import ./assembly { Part }
 import ./samples { capillary, card_for, house_wall, pane, tent, vault_door }
+import ./sorts { filed, placed }
 
 // The right piles are layers, outer, inner, inner and layers. mistakes.tests has each rule's.
 fn sort_of(piles: [Part]) -> List<Placement> {
   assemblies = [house_wall(), vault_door(), tent(), capillary(), pane(3000.0, 10.0, 2000.0)]
-  List.filled_by(piles.size, at => Placement { card: card_for(assemblies[at]), pile: piles[at] })
+  List.filled_by(piles.size, at => placed(card_for(assemblies[at]), piles[at]))
 }
 
 test "nothing is named for a perfect sort, or an empty one" {
@@ -33,8 +34,7 @@ test "a rule that wins but explains little isn't named" {
 // layers. No rule blames a house wall's outer surface.
 test "a rule is named on seven cards of nine, and not on six" {
   (doors, is_enough) = each((6, false), (7, true))
-  sort = List.filled(doors, Placement { card: card_for(vault_door()), pile: :layers })
-    + List.filled(9 - doors, Placement { card: card_for(house_wall()), pile: :outer })
+  sort = filed(doors, vault_door(), :layers) + filed(9 - doors, house_wall(), :outer)
   expect count_explained(:thickest, sort) == doors and count_right(sort) == 0
   named: List<Mistake> = if is_enough { [:thickest, :only_solids] } else { [] }
   expect diagnose(sort) == named

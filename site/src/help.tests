@@ -3,13 +3,14 @@ import ./dealer
 import ./mistakes { Mistake }
 import ./pupil { working_of }
 import ./samples { card_for, furnace_door }
+import ./sorts { filed_by, placed }
 import ./staged
 
 with test_tabs
 
 // At 455 °C, radiation alone would give the door's outer face an h of about 29.
 test "a furnace door is marked by its printed h, and the sheet says that radiation is left out" {
-  tab = staged.open_marked([(card_for(furnace_door()), :outer)])
+  tab = staged.open_marked([placed(card_for(furnace_door()), :outer)])
   expect tab.texts(css(".mark")) == ["You chose the outer surface, which is right."]
   expect tab.texts(css(".largest span")) == ["outer 91%"]
   expect tab.texts(css(".at-face")) == ["457.0°", "455.3°"]
@@ -29,7 +30,7 @@ test "every screen that speaks of radiation says that it's left out, whatever th
   mistake = Mistake.all[each(0..Mistake.all.size)]
   cards = dealer.deal(Int(mistake), [mistake])
   var screens: List<Text> = [staged.open_deck(cards).screen()]
-  tab = staged.open_marked(cards.map(card => (card, mistake.pick(card))))
+  tab = staged.open_marked(filed_by(mistake, cards))
   screens.push(tab.screen())
   for button in [working_of(1), css("[aria-label=Progress]"), css("[aria-label=Formulas]")] {
     tab.click(button)

@@ -4,6 +4,7 @@ import ./card { Card }
 import ./pupil { file_all, numbers_at }
 import ./round_numbers
 import ./samples { card_for, glass_capillary, house_wall, lagged_pipe, pane }
+import ./sorts { placed }
 import ./staged
 
 with test_tabs
@@ -30,7 +31,7 @@ test "the outer diameter counts every layer twice, however thin" {
   lagging: List<Layer> = [Layer(:steel, 5.0), Layer(:mineral_wool, 50.0)]
   main = Assembly { ..lagged_pipe(), shape: :pipe(100.0), layers: lagging }
   duct = Assembly { ..pane(20.0, 1.0, 60.0), shape: :pipe(300.0), layers: [Layer(:nylon, 0.3)] }
-  tab = staged.open_marked([(card_for(main), :layers), (card_for(duct), :inner)])
+  tab = staged.open_marked([placed(card_for(main), :layers), placed(card_for(duct), :inner)])
   expect figures(tab, "li:first-child") == ["210 mm", "2.1 times"]
   expect figures(tab, "li:last-child") == ["300.6 mm", "1.0 times"]
   expect tab.count(css("li:first-child .pipe-end .solid")) == 2
@@ -38,7 +39,7 @@ test "the outer diameter counts every layer twice, however thin" {
 
 test "a marked wall or window has no rings, diameter or areas" {
   window = Card.of("Window", :window, pane(8.0, 4.0, 25.0)) else panic("it's a near tie")
-  tab = staged.open_marked([(card_for(house_wall()), :layers), (window, :inner)])
+  tab = staged.open_marked([placed(card_for(house_wall()), :layers), placed(window, :inner)])
   expect tab.count(css(".drops")) == 2 and tab.count(css(".pipe-end")) == 0
   expect not tab.screen().contains("diameter") and not tab.screen().contains("area")
   tab.click("See the working for {each("Sample", "Window")}")
@@ -75,7 +76,7 @@ fn bore_outline(tab: BrowserTab, within: Str) -> Text? {
 }
 
 test "the working's pipe follows the sliders, and the marked card's doesn't" {
-  tab = staged.open_marked([(card_for(glass_capillary()), :layers)])
+  tab = staged.open_marked([placed(card_for(glass_capillary()), :layers)])
   (marked, dealt_bore) = (tab.texts(css(".face")), bore_outline(tab, ".face"))
   tab.click("See the working for Sample")
   expect figures(tab, "dialog") == ["6.8 mm", "8.5 times"]
@@ -93,7 +94,7 @@ test "the working's pipe follows the sliders, and the marked card's doesn't" {
 
 test "the sliders' widest pipe keeps its bore, and fits a small phone" {
   set_time_limit(2m)
-  tab = staged.open_marked([(card_for(lagged_pipe()), :layers)])
+  tab = staged.open_marked([placed(card_for(lagged_pipe()), :layers)])
   tab.resize(340, 700)
   wait(2s)
   expect not tab.overflows_horizontally(css(".face .pipe-end"))

@@ -3,6 +3,7 @@ import ./pupil { Printed, file_all, in_review_order, numbers_at, titles_in }
 import ./samples {
   boiling_coil, card_for, glass_capillary, hot_water_pipe, house_wall, pane, tent, vault_door,
 }
+import ./sorts { placed }
 import ./staged
 
 with test_tabs
@@ -87,10 +88,10 @@ test "the wrong cards come first, with their twins, and each says how far out it
 // The pane's inner surface resists exactly 125 times as much as its outer.
 test "a mark's ratio has two figures, however large it is" {
   tab = staged.open_marked([
-    (card_for(hot_water_pipe()), :layers),
-    (card_for(hot_water_pipe()), :inner),
-    (card_for(glass_capillary()), :layers),
-    (card_for(pane(12.0, 1.0, 1500.0)), :outer),
+    placed(card_for(hot_water_pipe()), :layers),
+    placed(card_for(hot_water_pipe()), :inner),
+    placed(card_for(glass_capillary()), :layers),
+    placed(card_for(pane(12.0, 1.0, 1500.0)), :outer),
   ])
   expect tab.texts(css(".mark")) == [
     "You chose the solid layers, but the outer surface resists 76,000 times as much.",
@@ -138,9 +139,9 @@ test "each card's figures and line show its true drops" {
 
 test "each mark and each column of the evidence belongs to its own card" {
   tab = staged.open_marked([
-    (card_for(tent(), title: "Tent"), :inner),
-    (card_for(house_wall(), title: "Wall"), :outer),
-    (card_for(vault_door(), title: "Door"), :outer),
+    placed(card_for(tent(), title: "Tent"), :inner),
+    placed(card_for(house_wall(), title: "Wall"), :outer),
+    placed(card_for(vault_door(), title: "Door"), :outer),
   ])
   expect titles_in(tab, ".review") == ["Wall", "Tent", "Door"]
   expect tab.texts(css(".card-number")) == ["1", "2", "3"]
@@ -165,7 +166,7 @@ test "each mark and each column of the evidence belongs to its own card" {
 }
 
 test "a saved coil that would boil its bath keeps its numbers and its answer" {
-  tab = staged.open_marked([(card_for(boiling_coil()), :outer)])
+  tab = staged.open_marked([placed(card_for(boiling_coil()), :outer)])
   expect tab.texts(css(".at-face"))[1] == "127.3°"
   expect tab.texts(css(".mark")) == ["You chose the outer surface, which is right."]
 }

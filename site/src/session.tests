@@ -1,14 +1,7 @@
 import ./hand { Placement }
 import ./samples { card_for, house_wall, tent }
+import ./sorts { play }
 import ./standing { Finish, Status }
-
-fn play(edit session: Session, mistake: Mistake) {
-  for index, placement in copy session.hand.placements {
-    session.hand.file(index, mistake.pick(placement.card))
-  }
-
-  expect session.hand.mark()
-}
 
 test "the next hand is aimed at the mistake that the last one showed" (
   seed: Int,
@@ -16,7 +9,7 @@ test "the next hand is aimed at the mistake that the last one showed" (
 ) {
   set_time_limit(2m)
   var session = Session(seed)
-  play(edit session, mistake)
+  play(edit session, card => mistake.pick(card))
   session.deal_next(seed / 2)
   cards = session.hand.placements.map(placement => placement.card)
   expect cards.count(card => mistake.pick(card) != card.answer()) >= 2
@@ -25,7 +18,7 @@ test "the next hand is aimed at the mistake that the last one showed" (
 test "dealing twice deals once, and each hand is counted once" {
   var session = Session(1)
   expect session.outcomes().is_empty()
-  play(edit session, :only_solids)
+  play(edit session, card => Mistake.only_solids.pick(card))
   session.deal_next(2)
   dealt = copy session
   session.deal_next(3)
@@ -35,13 +28,13 @@ test "dealing twice deals once, and each hand is counted once" {
 
 test "earlier hands break ties in what's dealt next" {
   var session = Session { hand: Hand([card_for(tent())]), ranking: Mistake.all }
-  play(edit session, :highest_h)
+  play(edit session, card => Mistake.highest_h.pick(card))
   session.deal_next(1)
   expect session.ranking[..3] == [:highest_h, :thickest, :insulator]
 
   // Every mistake but :lowest_h files a house wall under its layers.
   session.hand = Hand([card_for(house_wall())])
-  play(edit session, :only_solids)
+  play(edit session, card => Mistake.only_solids.pick(card))
   session.deal_next(2)
   ranking: List<Mistake> = [
     :highest_h, :thickest, :insulator, :only_solids, :hot_side, :flat_pipe, :lowest_h,
@@ -56,7 +49,7 @@ test "a scene seldom comes up in two hands running" {
   var session = Session(1), repeats = 0
   for seed in 0..20 {
     before = titles(session)
-    play(edit session, :thickest)
+    play(edit session, card => Mistake.thickest.pick(card))
     session.deal_next(seed)
     repeats += titles(session).count(title => before.has(title))
   }
@@ -67,7 +60,7 @@ test "a scene seldom comes up in two hands running" {
 test "a student who treats pipes as walls doesn't get their first hand all right" {
   for seed in 0..20 {
     var session = Session(seed)
-    play(edit session, :flat_pipe)
+    play(edit session, card => Mistake.flat_pipe.pick(card))
     expect session.outcomes()[0].right < 9
   }
 }
@@ -84,19 +77,10 @@ test "no first or later hand has a silicone tube that would tie if it were flat"
   for seed in 0..100 {
     var session = Session(seed)
     expect not session.hand.placements.any(it => is_tied_tube(it.card))
-    play(edit session, :flat_pipe)
+    play(edit session, card => Mistake.flat_pipe.pick(card))
     session.deal_next(seed + 100)
     expect not session.hand.placements.any(it => is_tied_tube(it.card))
   }
-}
-
-// Files and marks the hand by the moves that the page makes.
-fn sort(edit session: Session, choose: fn(Card) -> Part) {
-  for index, placement in copy session.hand.placements {
-    expect session.apply(:file(index, choose(placement.card), none), copy session)
-  }
-
-  expect session.apply(:mark, copy session)
 }
 
 test "a student who follows any one mistake for 30 hands never finishes" {
@@ -104,7 +88,7 @@ test "a student who follows any one mistake for 30 hands never finishes" {
   mistake = Mistake.all[each(0..Mistake.all.size)]
   var session = Session(Int(mistake))
   for seed in 100..130 {
-    sort(edit session, card => mistake.pick(card))
+    play(edit session, card => mistake.pick(card))
     expect session.standing().finish is none and session.standing().status(mistake) == :open(0)
     session.deal_next(seed)
   }
@@ -115,7 +99,7 @@ test "a student who files twins alike, and the rest right, has 7 right at most a
   var session = Session(1)
   for seed in 100..130 {
     cards = session.hand.placements.map(it => it.card)
-    sort(edit session, card => (cards.first_where(it => it.title == card.title) else card).answer())
+    play(edit session, card => (cards.first_where(it => it.title == card.title) else card).answer())
     expect session.outcomes().last()?.right == 7 and session.standing().finish is none
     session.deal_next(seed)
   }
@@ -126,11 +110,11 @@ test "two perfect hands finish, even with all seven mistakes open" {
   for seed in 0..20 {
     var session = Session(seed)
     session.before = Standing().opening(Mistake.all)
-    play(edit session, Mistake.all[seed % 7])
+    play(edit session, card => Mistake.all[seed % 7].pick(card))
     for next in 1..=2 {
       expect session.standing().finish is none
       session.deal_next(seed + 100 * next)
-      sort(edit session, card => card.answer())
+      play(edit session, card => card.answer())
     }
 
     expect session.standing().finish?.hands == 3 and session.standing().finish?.overcome.size == 7
@@ -174,7 +158,7 @@ test "students who slip, relapse and reload stand where the plain rules put them
       habit = Mistake.all[(student + rng.below(2)) % 7]
       (lapses, slips) = ([0.0, 0.0, 0.3, 1.0][rng.below(4)], [0.0, 0.1, 0.3][rng.below(3)])
       was = session.standing()
-      sort(edit session, card => {
+      play(edit session, card => {
         if rng.chance(slips) { return Part.all[rng.below(3)] }
         if rng.chance(lapses) { habit.pick(card) } else { card.answer() }
       })
@@ -201,7 +185,7 @@ const before_finish: Str = embed "before_finish.json"
 test "an old hand opens what it names, even if it's marked after the change, and does no more" {
   var session = json.decode_saved<Session>(before_finish)
   expect session.standing().ever_named() == [:only_solids]
-  sort(edit session, card => Mistake.thickest.pick(card))
+  play(edit session, card => Mistake.thickest.pick(card))
   expect session.standing().open_mistakes() == [:thickest, :only_solids]
   expect session.standing().status(:only_solids) == :open(0)
   session = json.decode_saved<Session>(json.encode(session))

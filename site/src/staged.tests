@@ -1,10 +1,10 @@
 // Opens the page on cards of a test's choosing, by way of its saved session.
 import json { Json }
 import test_tabs { BrowserTab, open_tab }
-import ./assembly { Part }
 import ./card { Card }
 import ./hand { Hand, Placement }
 import ./mistakes { Mistake }
+import ./sorts { hand_of }
 
 // Only session.stet can build a Session, but this is saved in the same way. Having no version,
 // it's a session from before there was a finish.
@@ -21,11 +21,10 @@ pub fn open_saved(session: Str) -> BrowserTab {
 
 pub fn open_deck(cards: [Card]) -> BrowserTab { open_saved(saved_session(Hand(cards))) }
 
-// Each card is filed in the pile beside it, and then the page marks them.
-pub fn open_marked(sort: [(Card, Part)]) -> BrowserTab {
-  var hand = Hand(sort.map(((card, _)) => card))
-  for index, (_, pile) in sort { hand.file(index, pile) }
-  tab = open_saved(saved_session(hand))
+pub fn open_filed(sort: [Placement]) -> BrowserTab { open_saved(saved_session(hand_of(sort))) }
+
+pub fn open_marked(sort: [Placement]) -> BrowserTab {
+  tab = open_filed(sort)
   tab.click("Mark my sort")
   tab
 }
@@ -33,10 +32,8 @@ pub fn open_marked(sort: [(Card, Part)]) -> BrowserTab {
 // Swaps the hand that's been dealt for this sort, leaving the rest of the session, and marks it.
 pub fn mark_next(tab: BrowserTab, sort: [Placement]) {
   if tab.is_visible("Deal the next hand") { tab.click("Deal the next hand") }
-  var hand = Hand(sort.map(placement => placement.card))
-  for index, placement in sort { hand.file(index, placement.pile) }
   saved = tab.stored(:local, "session") else panic("nothing was saved")
-  tab.store(:local, "session", saved.replace(hand_in(saved), hand_in(saved_session(hand))))
+  tab.store(:local, "session", saved.replace(hand_in(saved), hand_in(saved_session(hand_of(sort)))))
   tab.click("Mark my sort")
 }
 

@@ -1,8 +1,11 @@
 import test_tabs { BrowserTab, css, open_tab }
 import ./assembly { Assembly, Layer }
+import ./dealer
 import ./hand { Hand }
+import ./mistakes { Mistake }
 import ./pupil { file_all, read_top_card, titles_in }
 import ./samples { card_for, pane }
+import ./sorts { filed_under, hand_of, placed, play }
 import ./staged
 
 with test_tabs
@@ -33,8 +36,7 @@ test "two tabs share one hand, which is marked in both" {
 test "a tab that missed a change doesn't mark cards that it never showed" {
   tab = open_tab("/")
   file_all(tab, _ => 1)
-  var unseen = copy Session(99).hand
-  for index in 0..9 { unseen.file(index, :outer) }
+  unseen = hand_of(filed_under(:outer, dealer.deal(99, Mistake.all)))
   tab.store(:local, "session", staged.saved_session(unseen), is_heard: false)
   tab.click("Mark my sort")
   expect tab.count(css(".mark")) == 0 and titles_in(tab, ".pile.part-outer").size == 9
@@ -54,7 +56,7 @@ test "a saved card that has become a near tie isn't shown" {
 test "a saved card is shown and marked by its own k, even if its material's has been corrected" {
   layers: List<Layer> = [Layer { material: :glass, mm: 10.0, k: 0.04 }]
   card = card_for(Assembly { ..pane(10.0, 10.0, 20.0), layers })
-  tab = staged.open_marked([(card, :layers)])
+  tab = staged.open_marked([placed(card, :layers)])
   tab.reload()
   expect tab.texts(css(".given.part-layers")) == ["Glass, 10 mm k = 0.04"]
   expect tab.texts(css(".score")) == ["1 of 1 right"]
@@ -177,11 +179,8 @@ test "marked cards don't come back in a tab that slept through their marking" {
   tab = open_tab("/")
   first = read_top_card(tab)
   var session = json.decode_saved<Session>(tab.stored(:local, "session") else panic("not saved"))
-  for index in 0..9 {
-    expect session.apply(:file(index, :layers, none), copy session)
-  }
-
-  expect session.apply(:mark, copy session) and session.apply(:deal_next(1), copy session)
+  play(edit session, _ => :layers)
+  expect session.apply(:deal_next(1), copy session)
   tab.store(:local, "session", json.encode(session))
   expect tab.is_visible("Hand 2")
   tab.store(:local, "session", none)

@@ -4,13 +4,14 @@ import ./pupil { file_all, titles_in }
 import ./samples {
   card_for, cooled_furnace_door, door, furnace_door, granite_wall, house_wall, pane, tent,
 }
+import ./sorts { filed_right, placed }
 import ./staged
 
 with test_tabs
 
 // Both are filed right.
 fn mark_twins(one: Assembly, other: Assembly) -> BrowserTab {
-  staged.open_marked([card_for(one), card_for(other)].map(card => (card, card.answer())))
+  staged.open_marked(filed_right([card_for(one), card_for(other)]))
 }
 
 fn picked_out(tab: BrowserTab) -> List<Text> { tab.texts(css(".givens mark")) }
@@ -67,12 +68,12 @@ test "nothing points out twins until they're marked" {
 
 test "twins are shown together, and among the wrong cards if either is wrong" {
   tab = staged.open_marked([
-    (card_for(granite_wall(100.0), title: "Barn"), :inner),
-    (card_for(door(:pine), title: "Door"), :layers),
-    (card_for(tent(), title: "Tent"), :inner),
-    (card_for(house_wall(), title: "Wall"), :outer),
-    (card_for(door(:steel), title: "Door"), :layers),
-    (card_for(granite_wall(600.0), title: "Barn"), :layers),
+    placed(card_for(granite_wall(100.0), title: "Barn"), :inner),
+    placed(card_for(door(:pine), title: "Door"), :layers),
+    placed(card_for(tent(), title: "Tent"), :inner),
+    placed(card_for(house_wall(), title: "Wall"), :outer),
+    placed(card_for(door(:steel), title: "Door"), :layers),
+    placed(card_for(granite_wall(600.0), title: "Barn"), :layers),
   ])
   expect titles_in(tab, ".review") == ["Door", "Door", "Wall", "Tent", "Barn", "Barn"]
   expect titles_in(tab, ".twins") == ["Door", "Door", "Barn", "Barn"]

@@ -1,9 +1,9 @@
 import test_tabs { BrowserTab, css, open_tab }
-import ./assembly { Assembly, Part }
 import ./dealer
 import ./pupil { file_all, in_review_order }
-import ./samples { card_for, house_wall, silicone_tube, tent, vault_door }
-import ./staged
+import ./samples { house_wall, silicone_tube, tent, vault_door }
+import ./sorts { filed, filed_by, filed_right }
+import ./staged { open_marked }
 
 with test_tabs
 
@@ -58,27 +58,27 @@ test "a sort that's wrong in no known way isn't given a name" {
   expect mentioned(tab) == [] and tab.is_visible("No mistaken rule stands out.")
 }
 
-// Marks a hand of these assemblies, each filed in the pile beside it.
-fn mark_sort(sort: [(Assembly, Part)]) -> BrowserTab {
-  staged.open_marked(sort.map(((assembly, pile)) => (card_for(assembly), pile)))
-}
-
 test "a lead of one card is only called a hint" {
-  tab = mark_sort([(vault_door(), :layers), (tent(), :inner), (house_wall(), :layers)])
+  tab = open_marked(
+    filed(1, vault_door(), :layers) + filed(1, tent(), :inner) + filed(1, house_wall(), :layers)
+  )
   expect mentioned(tab) == [:thickest] and tab.is_visible("By a single card, your sort hints at")
 }
 
 test "a rule that only ties with the correct one isn't named" {
-  tab = mark_sort([
-    (vault_door(), :layers), (vault_door(), :outer), (tent(), :inner), (house_wall(), :layers),
-  ])
+  tab = open_marked(
+    filed(1, vault_door(), :layers)
+      + filed(1, vault_door(), :outer)
+      + filed(1, tent(), :inner)
+      + filed(1, house_wall(), :layers)
+  )
   expect mentioned(tab) == []
   expect tab.texts(css(".tally"))[1..]
     == ["The correct rule 3 of 4", "The best of 7 mistaken rules 3 of 4"]
 }
 
 test "rules that fit equally well are both named" {
-  tab = mark_sort([(vault_door(), :layers), (vault_door(), :layers), (house_wall(), :layers)])
+  tab = open_marked(filed(2, vault_door(), :layers) + filed(1, house_wall(), :layers))
   expect mentioned(tab) == [:thickest, :only_solids]
   expect tab.is_visible("2 rules fit your sort equally well")
   tab.click("Progress")
@@ -100,7 +100,7 @@ table lesson_words(mistake: Mistake) -> (Str, Str, Str) {
 test "each mistake gets its own name and lesson, and no other is named" {
   set_time_limit(2m)
   mistake = Mistake.all[each(0..Mistake.all.size)]
-  tab = staged.open_marked(dealer.deal(1, [mistake]).map(card => (card, mistake.pick(card))))
+  tab = open_marked(filed_by(mistake, dealer.deal(1, [mistake])))
   (belief, flaw, advice) = lesson_words(mistake)
   expect tab.texts(css(".belief")) == ["“{belief}.”"] and mentioned(tab) == [mistake]
   expect tab.has_text(css(".belief + p"), flaw) and tab.has_text(css(".advice"), advice)
@@ -110,7 +110,9 @@ test "each mistake gets its own name and lesson, and no other is named" {
 // Its resistances are 0.133, 1.43 and 0.884.
 test "a student who files a tube under its outer surface is advised to weigh its layers too" {
   tube = silicone_tube(1.2, 2000.0, 3.0, 50.0)
-  tab = mark_sort([(tube, :outer), (tent(), :inner), (house_wall(), :layers)])
+  tab = open_marked(
+    filed(1, tube, :outer) + filed(1, tent(), :inner) + filed(1, house_wall(), :layers)
+  )
   expect mentioned(tab).has(:flat_pipe)
   advice = tab.texts(css(".advice")).filter(text => text.starts_with("For a pipe,"))
   expect advice.size == 1 and advice[0].contains("layer")
@@ -118,7 +120,7 @@ test "a student who files a tube under its outer surface is advised to weigh its
 }
 
 test "a lead of two cards is more than a hint, and the runner-up stays anonymous" {
-  tab = mark_sort([(vault_door(), :layers), (vault_door(), :layers), (tent(), :inner)])
+  tab = open_marked(filed(2, vault_door(), :layers) + filed(1, tent(), :inner))
   expect mentioned(tab) == [:thickest] and tab.is_visible("You sorted as if")
   expect tab.texts(css(".tally")).last() == "The best of 6 other mistaken rules 2 of 3"
 }
@@ -128,9 +130,9 @@ test "one slip is neither a misconception nor a perfect sort" {
   cards = dealer.deal(1, Mistake.all)
   trap =
     cards.find_where(card => Mistake.thickest.pick(card) != card.answer()) else panic("no trap")
-  var sort = cards.map(card => (card, card.answer()))
-  sort[trap].1 = Mistake.thickest.pick(cards[trap])
-  tab = staged.open_marked(sort)
+  var sort = filed_right(cards)
+  sort[trap].pile = Mistake.thickest.pick(cards[trap])
+  tab = open_marked(sort)
   expect tab.texts(css(".lesson h2")) == ["No mistaken rule stands out."]
   expect tab.is_visible("It will test the mistakes that are hardest to rule out.")
   tab.click("Progress")
@@ -139,7 +141,7 @@ test "one slip is neither a misconception nor a perfect sort" {
 }
 
 test "a lead of one card is still only a hint when two rules share it, and on the record" {
-  tab = mark_sort([(vault_door(), :layers), (house_wall(), :layers)])
+  tab = open_marked(filed(1, vault_door(), :layers) + filed(1, house_wall(), :layers))
   expect tab.has_text(css(".finding"), "your sort hints at")
   tab.click("Progress")
   expect tab.has_text(css("tbody"), "A hint of")
@@ -149,10 +151,10 @@ test "a lead of one card is still only a hint when two rules share it, and on th
 test "a diagnosis is called a hint just when it leads by one card, wherever it's shown" {
   set_time_limit(2m)
   (lead, tents, deals_again) = (each(1, 2), each(0, 1), each(false, true))
-  tab = mark_sort(
-    List.filled(lead, (vault_door(), Part.layers))
-      + List.filled(tents, (tent(), Part.inner))
-      + List.filled(9 - lead - tents, (house_wall(), Part.layers))
+  tab = open_marked(
+    filed(lead, vault_door(), :layers)
+      + filed(tents, tent(), :inner)
+      + filed(9 - lead - tents, house_wall(), :layers)
   )
   expect mentioned(tab).size == 2 - tents
   expect tab.has_text(css(".finding"), "hint") == (lead == 1)

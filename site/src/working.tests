@@ -1,13 +1,13 @@
 import test_tabs { BrowserTab, css }
-import ./hand { Hand }
 import ./samples { capillary, card_for, house_wall, tent, vault_door }
+import ./sorts { filed_under, hand_of, placed }
 import ./staged
 
 with test_tabs
 
 fn open_working(assembly: Assembly) -> BrowserTab {
-  (card, other) = (card_for(assembly), card_for(tent(), title: "Tent"))
-  tab = staged.open_marked([(card, :layers), (other, :layers)])
+  cards = [card_for(assembly), card_for(tent(), title: "Tent")]
+  tab = staged.open_marked(filed_under(:layers, cards))
   tab.click("See the working for Sample")
   tab
 }
@@ -68,11 +68,9 @@ test "widening a narrow pipe hands the lead to its outer surface" {
 }
 
 test "a sleeping tab doesn't show one card's working under another's name" {
-  tab = staged.open_marked([(card_for(vault_door(), title: "Vault"), :layers)])
+  tab = staged.open_marked([placed(card_for(vault_door(), title: "Vault"), :layers)])
   tab.click("See the working for Vault")
-  var later = Hand([card_for(tent(), title: "Tent")])
-  later.file(0, :inner)
-  expect later.mark()
+  later = hand_of([placed(card_for(tent(), title: "Tent"), :inner)], is_marked: true)
   tab.store(:local, "session", staged.saved_session(later))
   expect not (tab.texts(css("dialog h2")) == ["Tent"] and tab.has_text(css("dialog"), "0.18 / 45"))
   tab.click("See the working for Tent")
