@@ -87,6 +87,7 @@ CARDS = [
     wall("Door", "steel", 40, 45),
     wall("Door", "steel", 40, 45, outside=("still_air", 5)),
 ]
+# With no version, it's a save from before there was a finish, so the note that says so is read too.
 SESSION = {"hand": {"placements": [{"card": card, "pile": "layers"} for card in CARDS]}, "ranking": []}
 PICKED_OUT = [
     *["concrete (k = 1.4)", "pine (k = 0.12)", "Concrete", "k = 1.4", "Pine", "k = 0.12"],

@@ -104,7 +104,8 @@ test "a hint says may, and a pipe's line gives the ratio that its card prints" {
 test "a saved tube that would tie if it were flat keeps its marks, and its line calls it a tie" {
   var sort = filed_right(nine_cards())
   sort[7] = placed(card_for(tied_tube(), title: "Tube"), :outer)
-  tab = staged.open_marked(sort)
+  tab = staged.open_saved(staged.saved_in_each_layout(hand_of(sort)))
+  tab.click("Mark my sort")
   expect tab.texts(css(".score")) == ["8 of 9 right"]
     and tab.is_visible("By a single card, your sort hints at")
   expect tab.texts(css(".wrong .mark"))
@@ -168,10 +169,10 @@ test "the sliders and a reload leave the lines alone" {
 
 test "a saved hand has its lines if it's marked, and none until then" {
   var hand = hand_of(filed_by(:thickest, nine_cards()))
-  tab = staged.open_saved(staged.saved_session(hand))
+  tab = staged.open_saved(staged.saved_in_each_layout(hand))
   expect tab.is_visible("Mark my sort") and all_lines(tab) == []
   expect hand.mark()
-  tab.store(:local, "session", staged.saved_session(hand))
+  tab.store(:local, "session", staged.saved_in_each_layout(hand))
   tab.reload()
   expect lines_on(tab, steel) == [steel_is_thick]
 }

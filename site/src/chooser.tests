@@ -1,8 +1,8 @@
-import json
 import test_tabs { open_tab }
 import ./pupil { file_all }
 import ./session { Session }
 import ./sorts { play }
+import ./staged
 import ./twins
 
 // The deck from the top down.
@@ -80,8 +80,7 @@ test "the page offers each hand's cards in the order that they were shuffled int
   set_time_limit(2m)
   tab = open_tab("/")
   for _ in 0..3 {
-    session = json.decode_saved<Session>(tab.stored(:local, "session") else panic("not saved"))
-    dealt = session.hand.placements.map(placement => placement.card.title)
+    dealt = staged.stored_session(tab).hand.placements.map(placement => placement.card.title)
     expect file_all(tab, card => card.pile_by_thickness()).map(card => card.title) == dealt
     tab.click("Mark my sort")
     tab.click("Deal the next hand")

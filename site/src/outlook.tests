@@ -43,3 +43,8 @@ test "once the student has finished, nothing more is asked of them" {
   tab.click("Deal the next hand")
   expect tab.texts(css(".goal")) == ["You finished in 2 hands, so these are for practice."]
 }
+
+test "a staged hand counts toward the finish, as one that's dealt does" {
+  expect needs(staged.open_marked(scoring(8)))
+    == ["To finish, you need another hand with at least 8 right, straight after this one."]
+}

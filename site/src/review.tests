@@ -3,7 +3,7 @@ import ./pupil { Printed, file_all, in_review_order, numbers_at, titles_in }
 import ./samples {
   boiling_coil, card_for, glass_capillary, hot_water_pipe, house_wall, pane, tent, vault_door,
 }
-import ./sorts { placed }
+import ./sorts { filed, hand_of, placed }
 import ./staged
 
 with test_tabs
@@ -166,7 +166,8 @@ test "each mark and each column of the evidence belongs to its own card" {
 }
 
 test "a saved coil that would boil its bath keeps its numbers and its answer" {
-  tab = staged.open_marked([placed(card_for(boiling_coil()), :outer)])
+  tab = staged.open_saved(staged.saved_in_each_layout(hand_of(filed(1, boiling_coil(), :outer))))
+  tab.click("Mark my sort")
   expect tab.texts(css(".at-face"))[1] == "127.3°"
   expect tab.texts(css(".mark")) == ["You chose the outer surface, which is right."]
 }

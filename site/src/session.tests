@@ -1,7 +1,13 @@
 import ./hand { Placement }
 import ./samples { card_for, house_wall, tent }
 import ./sorts { play }
+import ./staged { BeforeFinish }
 import ./standing { Finish, Status }
+
+// These two are for staged.tests, since no other module can set a session's hand.
+pub fn starting_with(hand: Hand) -> Session { Session { hand, ranking: Mistake.all } }
+
+pub fn with_hand(session: Session, hand: Hand) -> Session { Session { ..session, hand } }
 
 test "the next hand is aimed at the mistake that the last one showed" (
   seed: Int,
@@ -27,7 +33,7 @@ test "dealing twice deals once, and each hand is counted once" {
 }
 
 test "earlier hands break ties in what's dealt next" {
-  var session = Session { hand: Hand([card_for(tent())]), ranking: Mistake.all }
+  var session = starting_with(Hand([card_for(tent())]))
   play(edit session, card => Mistake.highest_h.pick(card))
   session.deal_next(1)
   expect session.ranking[..3] == [:highest_h, :thickest, :insulator]
@@ -194,10 +200,7 @@ test "an old hand opens what it names, even if it's marked after the change, and
   expect session.hand_counts and session.standing().open_mistakes() == [:thickest, :only_solids]
 }
 
-data AsItWasSaved { hand: Hand, ranking: List<Mistake>, earlier: List<Outcome> = [] }
-AsItWasSaved is Json { is_saved = true }
-
 test "a page from before there was a finish can't read a session, so it can't drop the finish" {
-  expect json.decode_saved<AsItWasSaved>(before_finish).earlier.size == 2
-  expect json.decode_saved<AsItWasSaved>(json.encode(Session(1))) fails _
+  expect json.decode_saved<BeforeFinish>(before_finish).earlier.size == 2
+  expect json.decode_saved<BeforeFinish>(json.encode(Session(1))) fails _
 }

@@ -4,18 +4,28 @@ import test_tabs { BrowserTab, open_tab }
 import ./card { Card }
 import ./hand { Hand, Placement }
 import ./mistakes { Mistake }
+import ./session { Outcome, Session, starting_with, with_hand }
 import ./sorts { hand_of }
 
-// Only session.stet can build a Session, but this is saved in the same way. Having no version,
-// it's a session from before there was a finish.
-data Staged { hand: Hand, ranking: List<Mistake> }
-Staged is Json { is_saved = true }
+// What the page would save if this were the student's first hand.
+pub fn saved_session(hand: Hand) -> Text { json.encode(starting_with(hand)) }
 
-pub fn saved_session(hand: Hand) -> Text { json.encode(Staged { hand, ranking: Mistake.all }) }
+// A session as the page saved it before there was a finish.
+pub data BeforeFinish { hand: Hand, ranking: List<Mistake>, earlier: List<Outcome> = [] }
+pub BeforeFinish is Json { is_saved = true }
 
-pub fn open_saved(session: Str) -> BrowserTab {
+// For a hand that an earlier page may have left. The test runs once for each layout of a session.
+pub fn saved_in_each_layout(hand: Hand) -> Text {
+  each(saved_session(hand), json.encode(BeforeFinish { hand, ranking: Mistake.all }))
+}
+
+pub fn stored_session(tab: BrowserTab) -> Session {
+  json.decode_saved<Session>(tab.stored(:local, "session") else panic("nothing was saved"))
+}
+
+pub fn open_saved(text: Str) -> BrowserTab {
   tab = open_tab("/")
-  tab.store(:local, "session", session)
+  tab.store(:local, "session", text)
   tab
 }
 
@@ -32,12 +42,6 @@ pub fn open_marked(sort: [Placement]) -> BrowserTab {
 // Swaps the hand that's been dealt for this sort, leaving the rest of the session, and marks it.
 pub fn mark_next(tab: BrowserTab, sort: [Placement]) {
   if tab.is_visible("Deal the next hand") { tab.click("Deal the next hand") }
-  saved = tab.stored(:local, "session") else panic("nothing was saved")
-  tab.store(:local, "session", saved.replace(hand_in(saved), hand_in(saved_session(hand_of(sort)))))
+  tab.store(:local, "session", json.encode(with_hand(stored_session(tab), hand_of(sort))))
   tab.click("Mark my sort")
-}
-
-fn hand_in(session: Str) -> Text {
-  rest = session.cut_text(`"hand":`).1 else panic("a session has a hand")
-  rest.cut_text(`,"ranking":`).0
 }

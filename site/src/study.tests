@@ -44,7 +44,8 @@ test "a tab that missed a change doesn't mark cards that it never showed" {
 }
 
 test "a saved card that has become a near tie isn't shown" {
-  text = staged.saved_session(Hand([card_for(pane(8.0, 4.0, 25.25), title: "Saved pane")]))
+  card = card_for(pane(8.0, 4.0, 25.25), title: "Saved pane")
+  text = staged.saved_in_each_layout(Hand([card]))
   tab = staged.open_saved(text)
   expect titles_in(tab, ".deck") == ["Saved pane"]
   tab.store(:local, "session", text.replace("25.25", "9"))
@@ -56,7 +57,8 @@ test "a saved card that has become a near tie isn't shown" {
 test "a saved card is shown and marked by its own k, even if its material's has been corrected" {
   layers: List<Layer> = [Layer { material: :glass, mm: 10.0, k: 0.04 }]
   card = card_for(Assembly { ..pane(10.0, 10.0, 20.0), layers })
-  tab = staged.open_marked([placed(card, :layers)])
+  tab = staged.open_saved(staged.saved_in_each_layout(hand_of([placed(card, :layers)])))
+  tab.click("Mark my sort")
   tab.reload()
   expect tab.texts(css(".given.part-layers")) == ["Glass, 10 mm k = 0.04"]
   expect tab.texts(css(".score")) == ["1 of 1 right"]
@@ -178,7 +180,7 @@ test "whatever is wrong with a save, it stays until the student agrees to erase 
 test "marked cards don't come back in a tab that slept through their marking" {
   tab = open_tab("/")
   first = read_top_card(tab)
-  var session = json.decode_saved<Session>(tab.stored(:local, "session") else panic("not saved"))
+  var session = staged.stored_session(tab)
   play(edit session, _ => :layers)
   expect session.apply(:deal_next(1), copy session)
   tab.store(:local, "session", json.encode(session))
