@@ -38,6 +38,19 @@ test "the words on a button and its key name the pile that the card goes to" {
   expect tab.texts(css(".file-buttons .part-{name} kbd")) == ["{key}"]
 }
 
+test "a pile says what to drop on it for just as long as it's empty" {
+  hints = ["the inner surface", "the solid layers", "the outer surface"].map(
+    part => "Drop a card here if its biggest temperature drop is across {part}."
+  )
+  tab = open_tab("/")
+  top = titles_in(tab, ".deck")
+  expect tab.texts(css(".pile .hint p")) == hints
+  tab.press("2")
+  expect tab.texts(css(".pile .hint p")) == [hints[0], hints[2]]
+  tab.click("Put back {top[0]}, card 1")
+  expect tab.texts(css(".pile .hint p")) == hints
+}
+
 test "a card is dragged to a pile, on to another, and back to the deck" {
   tab = open_tab("/")
   top = titles_in(tab, ".deck")

@@ -72,6 +72,17 @@ test "a student goes by thickness, and finishes with two perfect hands, whatever
   expect tab.texts(css(".certificate dt")) == ["Hands taken", "Cards right", "Mistakes overcome"]
 }
 
+test "a finish with no mistakes says so, and only in the feedback says where it's kept" {
+  set_time_limit(2m)
+  tab = open_tab("/")
+  for _ in 0..2 { mark_perfectly(tab) }
+  none_named = "No mistake was named on the way, so there was none to overcome."
+  expect tab.texts(css("main .certificate dl ~ p"))
+    == [none_named, "This is kept in Progress, for you to show your teacher."]
+  tab.click("Progress")
+  expect tab.texts(css("dialog .certificate dl ~ p")) == [none_named]
+}
+
 test "a hand counts once when two tabs both mark it, and both deal the next" {
   set_time_limit(2m)
   tab = open_tab("/")

@@ -1,6 +1,7 @@
 import json { Json }
 import test_tabs { css }
 import ./assembly { Layer }
+import ./pupil { file_all }
 import ./staged
 
 // The first version of the page wrote this, after two hands had been marked.
@@ -37,4 +38,19 @@ test "each of the first version's materials is read with the k that it showed" {
     text = json.fill(`{"layer": {"material": ?, "mm": 5}}`, name)
     expect json.decode_saved<Saved>(text).layer.k == k
   }
+}
+
+// The page wrote this in today's layout, once a first hand had been marked 9 of 9.
+const perfect_first_hand: Str = embed "perfect_first_hand.json"
+
+test "a perfect hand that was saved in today's layout still counts toward the finish"
+    with test_tabs {
+  tab = staged.open_saved(perfect_first_hand)
+  expect tab.texts(css(".score")) == ["9 of 9 right"]
+  expect tab.texts(css(".needs p"))
+    == ["To finish, you need another hand with at least 8 right, straight after this one."]
+  tab.click("Deal the next hand")
+  file_all(tab, card => card.right_pile())
+  tab.click("Mark my sort")
+  expect tab.texts(css(".certificate dd")) == ["2", "18 of 18", "0"]
 }

@@ -120,6 +120,16 @@ pub fn oil_line() -> Assembly {
   Assembly { ..pane(120.0, 1.0, 40.0), shape: :pipe(2.0), layers: [Layer(:steel, 6.0)] }
 }
 
+// Its resistances are 0.00796, 0.00392 + 0.0000438 and 0.00231.
+pub fn condenser_tube() -> Assembly {
+  Assembly {
+    shape: :pipe(20.0),
+    inner: Fluid { medium: :flowing_water, celsius: 20, h: 2000.0 },
+    layers: [Layer(:limescale, 0.3), Layer(:copper, 1.2)],
+    outer: Fluid { medium: :steam, celsius: 45, h: 6000.0 },
+  }
+}
+
 pub fn silicone_tube(
   bore_mm: Measure,
   inner_h: Measure,

@@ -148,6 +148,15 @@ test "results that can't be read aren't replaced without a word" {
   expect tab.is_visible("Your saved results can't be read")
 }
 
+test "while the save can't be read, the page offers Formulas and Start over, but not Progress" {
+  tab = open_tab("/")
+  expect tab.is_visible("Progress")
+  tab.store(:local, "session", "[]")
+  tab.reload()
+  expect tab.is_visible("Formulas") and tab.is_visible("Start over")
+  expect tab.count("Progress") == 0
+}
+
 test "whatever is wrong with a save, it stays until the student agrees to erase it" {
   set_time_limit(2m)
   tab = open_tab("/")

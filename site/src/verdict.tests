@@ -86,6 +86,25 @@ test "rules that fit equally well are both named" {
     == ["1 1 “The thickest layer matters most” or “Only solids resist heat”"]
 }
 
+test "after a tie, the next hand is promised to tell the rules apart" {
+  tab = open_marked(filed(2, vault_door(), :layers) + filed(7, house_wall(), :layers))
+  expect tab.texts(css(".score")) == ["7 of 9 right"]
+  expect tab.texts(css(".belief"))
+    == ["“The thickest layer matters most.”", "“Only solids resist heat.”"]
+  expect tab.texts(css(".next > *"))
+    == ["Deal the next hand", "It will have cards that help to tell these rules apart."]
+}
+
+test "slips that no rule explains get the general advice" {
+  tab = open_marked(
+    filed(2, house_wall(), :outer) + filed(3, house_wall(), :layers) + filed(4, tent(), :inner)
+  )
+  expect tab.texts(css(".score")) == ["7 of 9 right"]
+  expect tab.texts(css(".lesson h2")) == ["No mistaken rule stands out."] and mentioned(tab) == []
+  expect tab.texts(css(".advice"))
+    == ["For a flat wall, compare three numbers: 1/h inside, the sum of L/k, and 1/h outside."]
+}
+
 // The belief in full, and words that only its flaw and its advice have.
 table lesson_words(mistake: Mistake) -> (Str, Str, Str) {
   :thickest    => ("The thickest layer matters most", "20 mm or more", "divide each thickness")

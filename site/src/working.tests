@@ -1,5 +1,5 @@
 import test_tabs { BrowserTab, css }
-import ./samples { capillary, card_for, house_wall, tent, vault_door }
+import ./samples { capillary, card_for, condenser_tube, house_wall, tent, vault_door }
 import ./sorts { filed_under, hand_of, placed }
 import ./staged
 
@@ -25,6 +25,24 @@ test "the working lists each resistance and its drop" {
   )
   tab.press("escape")
   expect tab.count(css("dialog")) == 0
+}
+
+test "a scaled tube's mark, size and working all go by the same diameters" {
+  tab = open_working(condenser_tube())
+  expect tab.texts(css("dialog tbody tr")) == [
+    "Inner surface 1 / (2000 × π × 0.02) 0.00796 14.0°",
+    "Limescale ln(20.6 / 20) / (2π × 1.2) 0.00392 6.9°",
+    "Copper ln(23 / 20.6) / (2π × 400) 0.0000438 0.1°",
+    "Outer surface 1 / (6000 × π × 0.023) 0.00231 4.1°",
+  ]
+  expect tab.is_visible(
+    "25° across a total of 0.0142 m·K/W drives 1757 W in through each meter of pipe."
+  )
+  tab.click("Close")
+  expect tab.texts(css("#card-1 .mark"))
+    == ["You chose the solid layers, but the inner surface resists 2.0 times as much."]
+  expect tab.texts(css("#card-1 .pipe-end p"))
+    == ["Outer diameter 23 mm", "The outer surface has 1.2 times the area of the inner."]
 }
 
 test "changing the numbers redraws the copy, and leaves the card and its mark alone" {
