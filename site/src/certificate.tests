@@ -58,10 +58,10 @@ test "a student goes by thickness, and finishes with two perfect hands, whatever
   expect listed(tab) == ["“The thickest layer matters most” Open, 0 of 4"]
   tab.click("Deal the next hand")
   second = file_all(tab, card => card.right_pile())
-  traps = second.count(card => card.pile_by_thickness() != card.right_pile())
+  times_tested = second.count(card => card.pile_by_thickness() != card.right_pile())
   tab.click("Mark my sort")
   tab = distract(tab, distraction)
-  status = if traps >= 4 { "Overcome in hand 2" } else { "Open, {traps} of 4" }
+  status = if times_tested >= 4 { "Overcome in hand 2" } else { "Open, {times_tested} of 4" }
   expect listed(tab) == ["“The thickest layer matters most” {status}"]
   expect occasion(tab) == [] and on_record(tab) == []
   expect tab.has_text(css(".needs"), "you need another hand with at least 8 right")

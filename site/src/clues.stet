@@ -1,4 +1,4 @@
-// What on a card misleads someone who follows a mistaken rule, in words.
+// What on a card draws a mistaken rule to the wrong pile, in words.
 import ./assembly { Assembly, Part }
 import ./blame
 import ./card { Card }

@@ -68,10 +68,10 @@ fn will_do(cards: [Card], suspects: [Mistake], open: [Mistake]) -> Bool {
   cards.size == hand_size
     and not cards.any(ties_if_flat)
     and separates(cards, suspects)
-    and trips_every_mistake(cards)
-    and open.all(mistake => cards.count(card => mistake.is_tested_by(card)) >= 2)
+    and tests_every_mistake(cards)
+    and open.all(mistake => mistake.times_tested_by(cards) >= 2)
     and is_varied(cards)
-    and has_twins(cards)
+    and finds_two_pairs(cards)
 }
 
 // A student who treats pipes as flat could break the tie either way, and be right by luck.
@@ -81,8 +81,8 @@ fn ties_if_flat(card: Card) -> Bool {
   heat.resistances_if_flat(card.assembly).leaders().size > 1
 }
 
-// Two pairs that differ in different ways, and no other repeated title.
-fn has_twins(cards: [Card]) -> Bool {
+// This is the check for what `has_two_pairs` states.
+fn finds_two_pairs(cards: [Card]) -> Bool {
   claim if result { has_two_pairs(cards) }
 
   [first, second] = twins.pairs_in(cards) else return false
@@ -91,19 +91,20 @@ fn has_twins(cards: [Card]) -> Bool {
     and Set.of(cards.map(card => card.title)).size == hand_size - 2
 }
 
-fn trips_every_mistake(cards: [Card]) -> Bool {
+fn tests_every_mistake(cards: [Card]) -> Bool {
   claim result == every mistake: Mistake {
     cards.count(card => mistake.pick(card) != card.answer()) >= 1
   }
 
   prove every mistake: Mistake { Mistake.all.has(mistake) }
-  Mistake.all.all(mistake => cards.count(card => mistake.pick(card) != card.answer()) >= 1)
+  Mistake.all.all(mistake => mistake.times_tested_by(cards) >= 1)
 }
 
-// It takes two cards to separate two rules, so that one slip can't pass for the other rule.
+// It takes two cards to separate two rules, so that one slip can't pass for the other rule. The
+// cards that separate a mistake from the correct rule are those that test it.
 fn separates(cards: [Card], suspects: [Mistake]) -> Bool {
   suspects.all(one => {
-    cards.count(card => one.pick(card) != card.answer()) >= 2
+    one.times_tested_by(cards) >= 2
       and suspects.all(
         other => one == other or cards.count(card => one.pick(card) != other.pick(card)) >= 2
       )

@@ -28,6 +28,12 @@ pub fn Mistake.pick(self, card: Card) -> Part {
 // A card tests a mistake if that mistake would file it wrongly.
 pub fn Mistake.is_tested_by(self, card: Card) -> Bool { @pick(card) != card.answer() }
 
+pub fn Mistake.times_tested_by(self, cards: [Card]) -> Size {
+  claim result == cards.count(card => @pick(card) != card.answer())
+
+  cards.count(card => @is_tested_by(card))
+}
+
 fn layers_if(card: Card, blames_layers: Bool) -> Part {
   if blames_layers { :layers } else { heat.resistances(card.assembly).larger_surface() }
 }

@@ -48,7 +48,7 @@ data SessionV1 { hand: Hand, ranking: List<Mistake>, earlier: List<Outcome> = []
 pub SessionV1 is Json
 
 pub fn Session.new(seed: Int) -> Session {
-  claim trips_every_mistake(result.hand) and is_new_deal(result)
+  claim tests_every_mistake(result.hand) and is_new_deal(result)
   claim result.before == Standing()
 
   Session { hand: deal_hand(seed, Mistake.all, [], []), ranking: Mistake.all }
@@ -141,11 +141,11 @@ fn Session.deal_next(edit self, seed: Int) {
 
   // The verdict promises "cards where this rule leads you astray".
   claim if old @hand.is_marked and diagnosis.diagnose(old @hand.placements) is [named] {
-    misleads(@hand, named)
+    tests_twice(@hand, named)
   }
 
   // A perfect sort is told that no rule of thumb caught it, so each must have had its chance.
-  claim if old @hand.is_marked { trips_every_mistake(@hand) }
+  claim if old @hand.is_marked { tests_every_mistake(@hand) }
 
   claim identical(@standing(), (old self).standing())
   claim if old @hand.is_marked { is_new_deal(self) }
@@ -162,9 +162,9 @@ fn Session.deal_next(edit self, seed: Int) {
 fn deal_hand(seed: Int, ranking: [Mistake], recent: [Text], open: [Mistake]) -> Hand {
   require ranking.size >= 3
   claim not result.is_marked and separates(result, ranking[..3])
-  claim misleads(result, ranking[0]) and trips_every_mistake(result)
+  claim tests_twice(result, ranking[0]) and tests_every_mistake(result)
   claim result.placements.size == 9 and dealer.has_two_pairs(cards_of(result))
-  claim every mistake in open { misleads(result, mistake) }
+  claim every mistake in open { tests_twice(result, mistake) }
 
   // Nothing reorders the cards once they're shuffled, so a card's place can't give its answer away.
   claim any random.Rng.shuffle<Card>(_, shuffled) returned _ { cards_of(result) == shuffled }
@@ -290,20 +290,20 @@ spec fn keeps_marks(was: Session, now: Session) -> Bool {
 spec fn is_new_deal(session: Session) -> Bool {
   session.hand_counts
     and session.hand.placements.size == 9
-    and trips_every_mistake(session.hand)
+    and tests_every_mistake(session.hand)
     and dealer.has_two_pairs(cards_of(session.hand))
     and every mistake: Mistake {
-      if session.before.is_open(mistake) { misleads(session.hand, mistake) }
+      if session.before.is_open(mistake) { tests_twice(session.hand, mistake) }
     }
 }
 
 spec fn cards_of(hand: Hand) -> [Card] { hand.placements.map(placement => placement.card) }
 
-spec fn misleads(hand: Hand, mistake: Mistake) -> Bool {
+spec fn tests_twice(hand: Hand, mistake: Mistake) -> Bool {
   cards_of(hand).count(card => mistake.pick(card) != card.answer()) >= 2
 }
 
-spec fn trips_every_mistake(hand: Hand) -> Bool {
+spec fn tests_every_mistake(hand: Hand) -> Bool {
   every mistake: Mistake {
     cards_of(hand).count(card => mistake.pick(card) != card.answer()) >= 1
   }

@@ -132,10 +132,10 @@ fn plain_status(mistake: Mistake, sorts: [List<Placement>]) -> Status? {
   named_at = try sorts.find_last_where(sort => diagnosis.diagnose(sort).has(mistake))
   var count = 0
   for at in named_at + 1..sorts.size {
-    traps = sorts[at].filter(it => mistake.pick(it.card) != it.card.answer())
-    expect traps.size >= 2
-    count += traps.count(it => it.pile == it.card.answer())
-    if traps.any(it => it.pile == mistake.pick(it.card)) { count = 0 }
+    testing = sorts[at].filter(it => mistake.pick(it.card) != it.card.answer())
+    expect testing.size >= 2
+    count += testing.count(it => it.pile == it.card.answer())
+    if testing.any(it => it.pile == mistake.pick(it.card)) { count = 0 }
     if count >= 4 { return :overcome(at + 1) }
   }
 

@@ -147,10 +147,9 @@ test "a lead of two cards is more than a hint, and the runner-up stays anonymous
 // The dealer gives each suspect two cards to get wrong, so one of them is never enough.
 test "one slip is neither a misconception nor a perfect sort" {
   cards = dealer.deal(1, Mistake.all)
-  trap =
-    cards.find_where(card => Mistake.thickest.pick(card) != card.answer()) else panic("no trap")
+  slip = cards.find_where(card => Mistake.thickest.is_tested_by(card)) else panic("none tests it")
   var sort = filed_right(cards)
-  sort[trap].pile = Mistake.thickest.pick(cards[trap])
+  sort[slip].pile = Mistake.thickest.pick(cards[slip])
   tab = open_marked(sort)
   expect tab.texts(css(".lesson h2")) == ["No mistaken rule stands out."]
   expect tab.is_visible("It will test the mistakes that are hardest to rule out.")
