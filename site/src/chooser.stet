@@ -14,42 +14,107 @@ const scenes_offered = 36
 // Most draws of two thicknesses give a near tie, or the same answer twice.
 const twin_tries = 50
 
-// `picks` has the pile that each mistake chooses, and then the correct one.
-data Candidate { card: Card, answer: Part, picks: List<Part> }
+// Telling two rules apart is worth the product of their weights. The unlikely mistakes keep a
+// little, so that a new one can still come to light.
+const correct_weight = 3.0
+const suspect_weight = 3.0
+const unlikely_weight = 1.0
 
-// Two rules, by their places in `picks`, and how much it's worth to tell them apart once more.
-data Pair { one: Int, other: Int, worth: F64 }
+// An open mistake has to be tested, however unlikely it has become.
+const open_mistake_worth = 30.0
 
-fn Candidate.separates(self, pair: Pair) -> Bool { @picks[pair.one] != @picks[pair.other] }
+// Worth is divided by these, for each card that already meets the same aim, and for a scene that
+// the student has just seen.
+const repeat_discount = 3.0
+const recent_discount = 3.0
+
+// A card can test a mistake, which tells it from the correct rule, or separate two mistakes.
+type Task = test(Mistake) | separate(Mistake, Mistake)
+
+// `worth` is how much it would help to have one more card that does the task.
+data Aim { task: Task, worth: F64 }
+
+// `meets` has the index of each aim whose task the card does.
+data Candidate { card: Card, answer: Part, meets: List<Int> }
+
+fn Candidate.new(take card: Card, aims: [Aim]) -> Candidate {
+  (answer, picks) = (card.answer(), Mistake.all.map(mistake => mistake.pick(card)))
+  var meets = List<Int>()
+  for at, aim in aims {
+    is_met = match aim.task {
+      :test(mistake) => picks[Int(mistake)] != answer
+      :separate(one, other) => picks[Int(one)] != picks[Int(other)]
+    }
+
+    if is_met { meets.push(at) }
+  }
+
+  Candidate { card, answer, meets }
+}
+
+// A hand that's being built. `room` is the places left in each pile, and every candidate would fit.
+data Draft { cards: List<Card> = [], candidates: List<Candidate>, room: List<Int>, aims: List<Aim> }
 
 pub fn propose(edit rng: Rng, suspects: [Mistake], open: [Mistake], recent: [Text]) -> List<Card> {
   claim any random.Rng.shuffle<Card>(_, shuffled) returned _ { result == shuffled }
 
-  var waiting_twins = draw_twins(edit rng, recent).map(candidate_for)
-  var candidates = draw_candidates(edit rng), pairs = rule_pairs(suspects, open)
-  var room = draw_pile_sizes(edit rng), chosen = List<Card>()
-  loop {
-    best = if waiting_twins.pop() is some(twin) {
-      // Twins always fit, since each of the two pairs takes at most one place in a pile.
-      twin
-    } else if chosen.size == dealer.hand_size - 1 {
-      // The plainest scenes would otherwise never be dealt. The candidates are in a random order.
-      candidates.min_by(it => recent.has(it.card.title)) else break
-    } else {
-      candidates.max_by(it => worth(it, pairs, recent)) else break
-    }
+  aims = aims_for(suspects, open)
+  twin_cards = draw_twins(edit rng, recent)
+  candidates = draw_candidates(edit rng, aims)
+  var draft = Draft { candidates, room: draw_pile_sizes(edit rng), aims }
 
-    for edit pair in pairs {
-      if best.separates(pair) { pair.worth /= 3.0 }
-    }
-
-    room[Int(best.answer)] -= 1
-    candidates.retain(it => it.card.title != best.card.title and room[Int(it.answer)] > 0)
-    chosen.push(best.card)
+  // Twins always fit, since each of the two pairs takes at most one place in a pile.
+  for twin in reverse twin_cards { draft.add(Candidate(twin, draft.aims)) }
+  while draft.cards.size < dealer.hand_size - 1 {
+    draft.add(draft.most_revealing(recent) else break)
   }
 
-  rng.shuffle(edit chosen)
-  chosen
+  if draft.left_to_chance(recent) is some(last) { draft.add(last) }
+  rng.shuffle(edit draft.cards)
+  draft.cards
+}
+
+fn Draft.add(edit self, take chosen: Candidate) {
+  for at in chosen.meets { @aims[at].worth /= repeat_discount }
+  @room[Int(chosen.answer)] -= 1
+  @candidates.retain(it => it.card.title != chosen.card.title and @room[Int(it.answer)] > 0)
+  @cards.push(chosen.card)
+}
+
+fn Draft.most_revealing(self, recent: [Text]) -> Candidate? {
+  @candidates.max_by(candidate => {
+    worth = candidate.meets.sum(at => @aims[at].worth)
+    if recent.has(candidate.card.title) { worth / recent_discount } else { worth }
+  })
+}
+
+// The plainest scenes would otherwise never be dealt. The candidates are in a random order.
+fn Draft.left_to_chance(self, recent: [Text]) -> Candidate? {
+  @candidates.min_by(it => recent.has(it.card.title))
+}
+
+fn aims_for(suspects: [Mistake], open: [Mistake]) -> List<Aim> {
+  var aims = List<Aim>()
+  for at, one in Mistake.all {
+    for other in Mistake.all[..at] {
+      worth = weight(one, suspects) * weight(other, suspects)
+      aims.push(Aim { task: :separate(one, other), worth })
+    }
+  }
+
+  for mistake in Mistake.all {
+    aims.push(Aim { task: :test(mistake), worth: correct_weight * weight(mistake, suspects) })
+  }
+
+  for mistake in Mistake.all.filter(it => open.has(it)) {
+    aims.push(Aim { task: :test(mistake), worth: open_mistake_worth })
+  }
+
+  aims
+}
+
+fn weight(mistake: Mistake, suspects: [Mistake]) -> F64 {
+  if suspects.has(mistake) { suspect_weight } else { unlikely_weight }
 }
 
 // Two pairs, in different ways. They're left to chance, or a few scenes would always be the twins.
@@ -77,42 +142,12 @@ fn draw_pile_sizes(edit rng: Rng) -> List<Int> {
   sizes
 }
 
-fn draw_candidates(edit rng: Rng) -> List<Candidate> {
+fn draw_candidates(edit rng: Rng, aims: [Aim]) -> List<Candidate> {
   var candidates = List<Candidate>()
   for scene in rng.sample(catalog.scenes, scenes_offered) {
     card = scene.draw(edit rng) else continue
-    candidates.push(candidate_for(card))
+    candidates.push(Candidate(card, aims))
   }
 
   candidates
-}
-
-fn candidate_for(card: Card) -> Candidate {
-  picks = Mistake.all.map(mistake => mistake.pick(card)) + [card.answer()]
-  Candidate { card, answer: card.answer(), picks }
-}
-
-// The unlikely mistakes keep a little weight, so that a new one can still come to light.
-fn rule_pairs(suspects: [Mistake], open: [Mistake]) -> List<Pair> {
-  (likely, unlikely) = (3.0, 1.0)
-  weights = Mistake.all.map(it => if suspects.has(it) { likely } else { unlikely }) + [likely]
-  var pairs = List<Pair>()
-  for one in 0..weights.size {
-    for other in 0..one {
-      pairs.push(Pair { one, other, worth: weights[one] * weights[other] })
-    }
-  }
-
-  // An open mistake has to be told from the correct rule, however unlikely it has become.
-  for mistake in Mistake.all.filter(it => open.has(it)) {
-    pairs.push(Pair { one: Mistake.all.size, other: Int(mistake), worth: 30.0 })
-  }
-
-  pairs
-}
-
-// A card is worth less if the student has just seen its scene.
-fn worth(candidate: Candidate, pairs: [Pair], recent: [Text]) -> F64 {
-  total = pairs.sum(pair => if candidate.separates(pair) { pair.worth } else { 0.0 })
-  if recent.has(candidate.card.title) { total / 3.0 } else { total }
 }
