@@ -1,7 +1,7 @@
 // A wall, a pipe or a window, with a fluid on each side. These are all the numbers on a card.
 import json { Json }
-import ./first_layout { LayerV1 }
 import ./materials { Material, Medium }
+import ./old_saves { LayerV1 }
 
 // The three things that heat has to cross, which are also the three piles.
 pub table Part | title: Str      | phrase: Str         | resists: Str {
@@ -25,7 +25,7 @@ pub data Layer { material: Material, mm: Measure, k: Measure }
 pub Layer is Json {
   version = 2
   fn upgrade(take old: LayerV1) -> Layer {
-    Layer { material: old.material, mm: old.mm, k: first_layout.k_of(old.material) }
+    Layer { material: old.material, mm: old.mm, k: old_saves.k_of(old.material) }
   }
 }
 

@@ -1,7 +1,7 @@
 import test_tabs { BrowserTab, css, open_tab, wait }
 import ./dealer
 import ./mistakes { Mistake }
-import ./pupil { file_all, titles_in, working_of }
+import ./pupil { file_all, mark_perfectly, working_of }
 import ./sorts { all_under_layers, capillaries_in, filed_by, filed_right, scoring }
 import ./staged { mark_next }
 
@@ -12,7 +12,7 @@ fn finish_in(tab: BrowserTab, within: Str) -> List<Text> {
   tab.texts(css("{within} .certificate :is(dd, li)"))
 }
 
-fn occasion(tab: BrowserTab) -> List<Text> { finish_in(tab, "main") }
+pub fn occasion(tab: BrowserTab) -> List<Text> { finish_in(tab, "main") }
 
 fn on_record(tab: BrowserTab) -> List<Text> {
   tab.click("Progress")
@@ -21,13 +21,7 @@ fn on_record(tab: BrowserTab) -> List<Text> {
   finish
 }
 
-fn listed(tab: BrowserTab) -> List<Text> { tab.texts(css(".outlook li")) }
-
-fn mark_perfectly(tab: BrowserTab) {
-  if tab.is_visible("Deal the next hand") { tab.click("Deal the next hand") }
-  file_all(tab, card => card.right_pile())
-  tab.click("Mark my sort")
-}
+pub fn listed(tab: BrowserTab) -> List<Text> { tab.texts(css(".outlook li")) }
 
 type Distraction = nothing | reload | second_tab | sliders
 
@@ -141,32 +135,6 @@ test "a hint has to be overcome too" {
   expect listed(tab) == ["“A pipe is just a rolled-up wall” Open, 2 of 4"] and occasion(tab) == []
   mark_perfectly(tab)
   expect occasion(tab) == ["4", "35 of 36", "1", "“A pipe is just a rolled-up wall”"]
-}
-
-// The page wrote this before there was a finish, with hand 3 half filed.
-const before_finish: Str = embed "before_finish.json"
-
-test "an old session opens as it was, and takes two new hands to finish" {
-  set_time_limit(2m)
-  tab = staged.open_saved(before_finish)
-  expect titles_in(tab, ".pile.part-inner") == ["Gas sampling capillary", "Pneumatic pilot line"]
-  expect titles_in(tab, ".pile.part-outer") == ["Stove flue", "Workshop with a fan heater"]
-  expect titles_in(tab, ".deck") == ["Garden hose"] and tab.is_visible("5 of 9 left to file")
-  still_open: List<Text> = ["“Only solids resist heat” Open, 0 of 4"]
-  tab.click("Progress")
-  expect tab.texts(css(".mistake-list li")) == still_open
-  expect tab.texts(css("tbody tr:has(.pips)"))
-    == ["2 9 Sorted by resistance", "1 3 “Only solids resist heat”"]
-  tab.click("Close")
-  mark_perfectly(tab)
-  tab.reload()
-  expect tab.texts(css(".score")) == ["9 of 9 right"] and listed(tab) == still_open
-  expect tab.has_text(css(".needs"), "two hands in a row") and occasion(tab) == []
-  expect tab.has_text(css(".needs"), "dealt before there was a finish")
-  mark_perfectly(tab)
-  expect not tab.has_text(css(".needs"), "dealt before") and occasion(tab) == []
-  mark_perfectly(tab)
-  expect occasion(tab) == ["5", "39 of 45", "1", "“Only solids resist heat”"]
 }
 
 test "a finish with all seven mistakes overcome fits a small phone" {

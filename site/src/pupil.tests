@@ -136,6 +136,13 @@ pub fn file_all(tab: BrowserTab, choose: fn(Printed) -> Int) -> ignorable List<P
   cards
 }
 
+// Deals first, if the last hand is still on the screen.
+pub fn mark_perfectly(tab: BrowserTab) {
+  if tab.is_visible("Deal the next hand") { tab.click("Deal the next hand") }
+  file_all(tab, card => card.right_pile())
+  tab.click("Mark my sort")
+}
+
 // The button on the marked card that has this number.
 pub fn working_of(number: Int) -> Text { css("#card-{number} .open") }
 

@@ -7,6 +7,7 @@ import ./dealer
 import ./diagnosis
 import ./hand { Hand }
 import ./mistakes { Mistake }
+import ./old_saves { SessionV1 }
 import ./standing { Standing, Status }
 import ./twins
 
@@ -33,7 +34,7 @@ pub Session is Json {
   is_saved = true
   version = 2
   fn upgrade(take old: SessionV1) -> Session {
-    before = Standing().opening(old.earlier.flat_map(outcome => outcome.named))
+    before = old.standing()
     Session {
       hand: old.hand,
       ranking: old.ranking,
@@ -43,9 +44,6 @@ pub Session is Json {
     }
   }
 }
-
-data SessionV1 { hand: Hand, ranking: List<Mistake>, earlier: List<Outcome> = [] }
-pub SessionV1 is Json
 
 pub fn Session.new(seed: Int) -> Session {
   claim tests_every_mistake(result.hand) and is_new_deal(result)

@@ -1,7 +1,6 @@
 import ./hand { Placement }
 import ./samples { card_for, house_wall, tent }
 import ./sorts { play }
-import ./staged { BeforeFinish }
 import ./standing { Finish, Status }
 
 // These two are for staged.tests, since no other module can set a session's hand.
@@ -183,24 +182,4 @@ test "students who slip, relapse and reload stand where the plain rules put them
   }
 
   expect 10 <= finished < 40 and reopened >= 5
-}
-
-// The page wrote this before there was a finish, with hand 3 half filed.
-const before_finish: Str = embed "before_finish.json"
-
-test "an old hand opens what it names, even if it's marked after the change, and does no more" {
-  var session = json.decode_saved<Session>(before_finish)
-  expect session.standing().ever_named() == [:only_solids]
-  play(edit session, card => Mistake.thickest.pick(card))
-  expect session.standing().open_mistakes() == [:thickest, :only_solids]
-  expect session.standing().status(:only_solids) == :open(0)
-  session = json.decode_saved<Session>(json.encode(session))
-  expect not session.hand_counts
-  session.deal_next(1)
-  expect session.hand_counts and session.standing().open_mistakes() == [:thickest, :only_solids]
-}
-
-test "a page from before there was a finish can't read a session, so it can't drop the finish" {
-  expect json.decode_saved<BeforeFinish>(before_finish).earlier.size == 2
-  expect json.decode_saved<BeforeFinish>(json.encode(Session(1))) fails _
 }

@@ -1,8 +1,23 @@
-// How the first version of the page saved a layer, which was without its k.
+// What earlier pages saved, and what today's page has to supply in reading it. Each type's
+// `upgrade` is beside that type, and takes what's missing from here.
 import json { Json }
 import ./assembly { Measure }
+import ./hand { Hand }
 import ./materials { Material }
+import ./mistakes { Mistake }
+import ./session { Outcome }
+import ./standing { Standing }
 
+// A session from before there was a finish, which was saved without a standing.
+pub data SessionV1 { hand: Hand, ranking: List<Mistake>, earlier: List<Outcome> = [] }
+pub SessionV1 is Json
+
+// Its earlier hands open the mistakes that they named, and do nothing else.
+pub fn SessionV1.standing(self) -> Standing {
+  Standing().opening(@earlier.flat_map(outcome => outcome.named))
+}
+
+// A layer from the first version of the page, which was saved without its k.
 pub data LayerV1 { material: Material, mm: Measure }
 pub LayerV1 is Json
 
