@@ -1,4 +1,5 @@
-import ./samples { house_wall, lagged_pipe, pane }
+import ./catalog { every_assembly }
+import ./samples { house_wall, lagged_pipe, pane, printed }
 
 fn answer_to(assembly: Assembly) -> Part? { Card.of("Sample", :wall, assembly)?.answer() }
 
@@ -24,4 +25,17 @@ test "a lead of just under one and a half is a near tie" {
 
 test "a tie for second place doesn't matter" {
   expect answer_to(pane(10.0, 200.0, 10.0)) == :layers
+}
+
+// A lead of exactly 1.5 may round either way.
+test "the pupil's sums agree on every card that could be dealt, and on every near tie" {
+  for assembly in every_assembly() {
+    parts = printed(assembly).resistances().sorted()
+    if answer_to(assembly) is some(answer) {
+      expect Int(answer) == printed(assembly).right_pile()
+      expect parts[2] / parts[1] > 1.499999
+    } else {
+      expect parts[2] / parts[1] < 1.500001
+    }
+  }
 }

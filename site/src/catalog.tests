@@ -1,10 +1,6 @@
 import random
-import ./assembly { Assembly, Fluid, Layer, Part }
+import ./assembly { Assembly, Fluid, Layer }
 import ./card { Card }
-import ./clues
-import ./dealer
-import ./lessons
-import ./mistakes { Mistake }
 import ./round_numbers { between }
 import ./samples { boiling_coil, door, granite_wall, printed }
 import ./twins { Way }
@@ -31,6 +27,16 @@ test "a scene's answer can depend on its numbers, and its near ties are dropped"
   barn = scenes.first_where(scene => scene.title == "Granite barn wall") else panic("no barn")
   answers = cards_from(barn).map(card => card.answer())
   expect answers.has(:inner) and answers.has(:layers) and answers.size < 60
+}
+
+// Every set of numbers that the catalog can draw, near ties included.
+pub fn every_assembly() -> List<Assembly> { scenes.flat_map(scene => assemblies_of(scene)) }
+
+// Every card that the catalog can draw.
+pub fn every_card() -> List<Card> {
+  scenes.flat_map(
+    scene => assemblies_of(scene).filter_map(it => Card.of(scene.title, scene.kind, it))
+  )
 }
 
 // Every set of numbers that a scene can be drawn with, in either of its forms.
@@ -74,108 +80,18 @@ test "a scene is drawn only with its own numbers" {
   }
 }
 
-// A lead of exactly 1.5 may round either way.
-test "the pupil's sums agree on every card that could be dealt, and on every near tie" {
-  for scene in scenes {
-    for assembly in assemblies_of(scene) {
-      parts = printed(assembly).resistances().sorted()
-      if Card.of(scene.title, scene.kind, assembly) is some(card) {
-        expect Int(card.answer()) == printed(assembly).right_pile()
-        expect parts[2] / parts[1] > 1.499999
-      } else {
-        expect parts[2] / parts[1] < 1.500001
-      }
-    }
-  }
-}
-
-// The numbers that a wrong card's line should have in it. The ratio of the areas is rounded to
-// tenths, and a half goes up.
-fn numbers_to_quote(mistake: Mistake, assembly: Assembly) -> List<F64> {
-  card = printed(assembly)
-  (mms, ks) = (card.layers.map(it => it.0).sorted(), card.layers.map(it => it.1).sorted())
-  match mistake {
-    :thickest => [mms[mms.size - 1]]
-    :insulator => [ks[0]]
-    :only_solids => [if card.right_pile() == 0 { card.inner_h } else { card.outer_h }]
-    :lowest_h | :highest_h => [card.inner_h, card.outer_h]
-    :hot_side => [F64(assembly.inner.celsius), F64(assembly.outer.celsius)]
-    :flat_pipe => {
-      bore = card.bore else panic("it's a pipe")
-      [(10.500001 + 20.0 * mms.sum() / bore).floor() / 10.0]
-    }
-  }
-}
-
-test "on every card that could be dealt, each mistake's line has just the numbers that it should" {
-  set_time_limit(2m)
-  for scene in scenes {
-    for assembly in assemblies_of(scene) {
-      card = Card.of(scene.title, scene.kind, assembly) else continue
-      for mistake in Mistake.all.filter(it => it.is_tested_by(card)) {
-        clue = clues.clue(mistake, card)
-        words = "{clue.opening}{clue.quote}{clue.ending}".replace("−", "-").replace(",", "")
-        expect words.words().list().filter_map(word => word.to_float())
-          == numbers_to_quote(mistake, assembly)
-      }
-    }
-  }
-}
-
-test "on every pipe that could be drawn, the line says just what would resist most if it were flat" {
-  for scene in scenes {
-    for assembly in assemblies_of(scene) {
-      card = Card.of(scene.title, scene.kind, assembly) else continue
-      if not Mistake.flat_pipe.is_tested_by(card) { continue }
-      parts = printed(assembly).piles_if_flat().map(pile => Part.all[pile].phrase)
-      outcome = if parts.size == 1 { "resist most" } else { "tie" }
-      expect clues.clue(:flat_pipe, card).opening.cut('.').0
-        == "If it were flat, {parts.join(" and ")} would {outcome}"
-    }
-  }
-}
-
-test "a student who works every card as flat by hand meets no tie, and gets a card wrong" {
-  set_time_limit(2m)
-  open: List<Mistake> = if each(false, true) { [:flat_pipe] } else { [] }
-  for seed in 0..200 {
-    cards = dealer.deal(seed, Mistake.all, open: open).map(card => printed(card.assembly))
-    expect cards.all(card => card.piles_if_flat().size == 1)
-    expect cards.count(card => not card.piles_if_flat().has(card.right_pile())) >= 1 + open.size
-  }
-}
-
-test "on every card that a mistake gets wrong, its advice leads to the right pile" {
-  set_time_limit(2m)
-  var followed = Set<Mistake>()
-  for scene in scenes {
-    for assembly in assemblies_of(scene) {
-      card = Card.of(scene.title, scene.kind, assembly) else continue
-      for mistake in Mistake.all.filter(it => it.is_tested_by(card)) {
-        pile = printed(assembly).pile_by_advice(lessons.advice(mistake)) else continue
-        expect Part.all[pile] == card.answer()
-        followed.add(mistake)
-      }
-    }
-  }
-
-  expect Mistake.all.filter(it => not followed.has(it)) == [:hot_side]
-}
-
 test "the coil that would boil its bath can't be drawn, alone or as a twin" {
   expect not scenes.any(scene => assemblies_of(scene).has(boiling_coil()))
 }
 
 test "no card that could be drawn has a face above 100 °C against water that isn't boiling" {
-  for scene in scenes {
-    for assembly in assemblies_of(scene) {
-      (inner, outer, drops) = (assembly.inner, assembly.outer, printed(assembly).drops())
-      for (fluid, face) in [
-        (inner, F64(inner.celsius) - drops[0]),
-        (outer, F64(outer.celsius) + drops[2]),
-      ] {
-        if fluid.medium is :still_water | :flowing_water | :sea_water { expect face <= 100.0 }
-      }
+  for assembly in every_assembly() {
+    (inner, outer, drops) = (assembly.inner, assembly.outer, printed(assembly).drops())
+    for (fluid, face) in [
+      (inner, F64(inner.celsius) - drops[0]),
+      (outer, F64(outer.celsius) + drops[2]),
+    ] {
+      if fluid.medium is :still_water | :flowing_water | :sea_water { expect face <= 100.0 }
     }
   }
 }

@@ -1,6 +1,8 @@
 import ./assembly { Layer }
+import ./catalog { every_card }
 import ./samples {
-  capillary, card_for, door, fluid, furnace_door, granite_wall, oil_line, pane, tent, vault_door,
+  capillary, card_for, door, fluid, furnace_door, granite_wall, oil_line, pane, printed, tent,
+  vault_door,
 }
 
 fn said(mistake: Mistake, assembly: Assembly) -> Text {
@@ -61,4 +63,42 @@ test "taking a pipe as flat can favor its outer surface, or its layers" {
     == "If it were flat, the outer surface would resist most. But the outer surface has 7.0 times the area of the inner."
   expect said(:flat_pipe, Assembly { ..pane(200.0, 6.0, 500.0), shape: :pipe(1.0) })
     == "If it were flat, the solid layers would resist most. But the outer surface has 13.0 times the area of the inner."
+}
+
+// The numbers that a wrong card's line should have in it. The ratio of the areas is rounded to
+// tenths, and a half goes up.
+fn numbers_to_quote(mistake: Mistake, assembly: Assembly) -> List<F64> {
+  card = printed(assembly)
+  (mms, ks) = (card.layers.map(it => it.0).sorted(), card.layers.map(it => it.1).sorted())
+  match mistake {
+    :thickest => [mms[mms.size - 1]]
+    :insulator => [ks[0]]
+    :only_solids => [if card.right_pile() == 0 { card.inner_h } else { card.outer_h }]
+    :lowest_h | :highest_h => [card.inner_h, card.outer_h]
+    :hot_side => [F64(assembly.inner.celsius), F64(assembly.outer.celsius)]
+    :flat_pipe => {
+      bore = card.bore else panic("it's a pipe")
+      [(10.500001 + 20.0 * mms.sum() / bore).floor() / 10.0]
+    }
+  }
+}
+
+test "on every card that could be dealt, each mistake's line has just the numbers that it should" {
+  set_time_limit(2m)
+  for card in every_card() {
+    for mistake in Mistake.all.filter(it => it.is_tested_by(card)) {
+      words = said(mistake, card.assembly).replace("−", "-").replace(",", "")
+      expect words.words().list().filter_map(word => word.to_float())
+        == numbers_to_quote(mistake, card.assembly)
+    }
+  }
+}
+
+test "on every pipe that could be drawn, the line says just what would resist most if it were flat" {
+  for card in every_card().filter(it => Mistake.flat_pipe.is_tested_by(it)) {
+    parts = printed(card.assembly).piles_if_flat().map(pile => Part.all[pile].phrase)
+    outcome = if parts.size == 1 { "resist most" } else { "tie" }
+    expect clue(:flat_pipe, card).opening.cut('.').0
+      == "If it were flat, {parts.join(" and ")} would {outcome}"
+  }
 }

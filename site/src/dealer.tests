@@ -1,5 +1,6 @@
 import ./catalog
 import ./diagnosis
+import ./samples { printed }
 import ./sorts { filed_by }
 
 test "there's a hand for any three suspects, even with every mistake open, and it's found long before the dealer gives up" {
@@ -113,6 +114,16 @@ test "a student who follows one mistake has it named alone in at least 180 of 20
   hands = List.filled_by(200, seed => deal(seed, Mistake.all))
   for mistake in Mistake.all {
     expect hands.count(cards => diagnosis.diagnose(filed_by(mistake, cards)) == [mistake]) >= 180
+  }
+}
+
+test "a student who works every card as flat by hand meets no tie, and gets a card wrong" {
+  set_time_limit(2m)
+  open: List<Mistake> = if each(false, true) { [:flat_pipe] } else { [] }
+  for seed in 0..200 {
+    cards = deal(seed, Mistake.all, open: open).map(card => printed(card.assembly))
+    expect cards.all(card => card.piles_if_flat().size == 1)
+    expect cards.count(card => not card.piles_if_flat().has(card.right_pile())) >= 1 + open.size
   }
 }
 

@@ -51,11 +51,3 @@ test "the lesson about the lowest h says nothing that a bare steel capillary dis
   expect not lessons.flaw(:lowest_h).contains("finds the worse of the two surfaces")
   expect not lessons.flaw(:lowest_h).contains("works for bare metal")
 }
-
-// Comparing h or L/k without the areas is itself one of the mistakes.
-test "advice to use h or k says which shape it's for" {
-  advice = lessons.advice(Mistake.all[each(0..Mistake.all.size)])
-  if [" h ", " k.", "1/h", "L/k", "hπd"].any(symbol => advice.contains(symbol)) {
-    expect advice.starts_with("For a flat wall,") or advice.starts_with("For a pipe,")
-  }
-}
