@@ -19,7 +19,7 @@ fn pine_door() -> Card { card_for(door(:pine), title: "Door") }
 const steel = "Door, with steel (k = 45)"
 const pine = "Door, with pine (k = 0.12)"
 
-// The ticket's cards, and two more to make nine.
+// Sorted by any mistake that's tried on them here, these nine have just that one named.
 fn nine_cards() -> List<Card> {
   vault: List<Layer> = [Layer(:stainless, 12.0), Layer(:steel, 250.0)]
   garage: List<Layer> = [Layer(:concrete, 60.0), Layer(:paint, 0.2)]

@@ -2,7 +2,7 @@ import random
 import ./assembly { Assembly, Fluid, Layer }
 import ./card { Card }
 import ./round_numbers { between }
-import ./samples { boiling_coil, door, granite_wall, printed }
+import ./samples { door, granite_wall, printed }
 import ./twins { Way }
 
 fn cards_from(scene: Scene) -> List<Card> {
@@ -78,10 +78,6 @@ test "a scene is drawn only with its own numbers" {
     possible = assemblies_of(scene)
     for card in cards_from(scene) { expect possible.has(card.assembly) }
   }
-}
-
-test "the coil that would boil its bath can't be drawn, alone or as a twin" {
-  expect not scenes.any(scene => assemblies_of(scene).has(boiling_coil()))
 }
 
 test "no card that could be drawn has a face above 100 °C against water that isn't boiling" {

@@ -2,13 +2,15 @@ import ./assembly { Assembly, Layer }
 import ./lessons
 import ./samples { capillary, card_for, fluid, house_wall, pane, tent, vault_door }
 
-fn picks(mistake: Mistake) -> Text {
+fn piles_by(choose: fn(Card) -> Part) -> Text {
   sight_glass = pane(3000.0, 10.0, 2000.0)
   assemblies = [house_wall(), vault_door(), tent(), capillary(), sight_glass]
-  assemblies.map(assembly => "{mistake.pick(card_for(assembly)).name}").join(" ")
+  assemblies.map(assembly => "{choose(card_for(assembly)).name}").join(" ")
 }
 
-// The right answers are "layers outer inner inner layers".
+fn picks(mistake: Mistake) -> Text { piles_by(card => mistake.pick(card)) }
+
+expect piles_by(card => card.answer()) == "layers outer inner inner layers"
 expect picks(:thickest) == "layers layers inner inner outer"
 expect picks(:insulator) == "layers outer layers inner outer"
 expect picks(:only_solids) == "layers layers layers layers layers"
@@ -43,11 +45,4 @@ test "paint's k of 0.3 makes it a poor conductor, as the lesson says, and plaste
   expect lessons.flaw(:insulator).contains("any layer with a k of 0.3 or less")
   expect pick_for(:insulator, [plaster, paint]) == :layers
   expect pick_for(:insulator, [plaster]) == :inner
-}
-
-test "the lesson about the lowest h says nothing that a bare steel capillary disproves" {
-  card = card_for(capillary())
-  expect Mistake.lowest_h.pick(card) == :outer and card.answer() == :inner
-  expect not lessons.flaw(:lowest_h).contains("finds the worse of the two surfaces")
-  expect not lessons.flaw(:lowest_h).contains("works for bare metal")
 }

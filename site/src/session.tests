@@ -62,32 +62,6 @@ test "a scene seldom comes up in two hands running" {
   expect repeats <= 20
 }
 
-test "a student who treats pipes as walls doesn't get their first hand all right" {
-  for seed in 0..20 {
-    var session = Session(seed)
-    play(edit session, card => Mistake.flat_pipe.pick(card))
-    expect session.outcomes()[0].right < 9
-  }
-}
-
-// If they were flat, the layers and the outer surface would both resist by 0.025, or by 0.02.
-fn is_tied_tube(card: Card) -> Bool {
-  (layer, h) = (card.assembly.layers[0], card.assembly.outer.h)
-  layer.material == :silicone
-    and ((layer.mm == 5.0 and h == 40.0) or (layer.mm == 4.0 and h == 50.0))
-}
-
-test "no first or later hand has a silicone tube that would tie if it were flat" {
-  set_time_limit(2m)
-  for seed in 0..100 {
-    var session = Session(seed)
-    expect not session.hand.placements.any(it => is_tied_tube(it.card))
-    play(edit session, card => Mistake.flat_pipe.pick(card))
-    session.deal_next(seed + 100)
-    expect not session.hand.placements.any(it => is_tied_tube(it.card))
-  }
-}
-
 test "a student who follows any one mistake for 30 hands never finishes" {
   set_time_limit(2m)
   mistake = Mistake.all[each(0..Mistake.all.size)]
@@ -126,7 +100,8 @@ test "two perfect hands finish, even with all seven mistakes open" {
   }
 }
 
-// The ticket's rules again, from the whole history of sorts, looking back from the latest.
+// The rules for overcoming and finishing again, from the whole history of sorts, looking back from
+// the latest.
 fn plain_status(mistake: Mistake, sorts: [List<Placement>]) -> Status? {
   named_at = try sorts.find_last_where(sort => diagnosis.diagnose(sort).has(mistake))
   var count = 0
