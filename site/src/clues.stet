@@ -6,7 +6,6 @@ import ./heat
 import ./materials { in_sentence }
 import ./mistakes { Mistake }
 import ./numbers
-import ./pipe_end
 
 // A sentence in three pieces. All of its numbers are in `quote`.
 pub data Clue { opening: Text, quote: Text, ending: Text }
@@ -94,7 +93,7 @@ fn areas(assembly: Assembly) -> Clue {
   outcome = if leaders.size == 1 { "resist most" } else { "tie" }
   Clue {
     opening: "If it were flat, {leaders.join(" and ")} would {outcome}. But the outer surface has ",
-    quote: pipe_end.times_the_area(assembly, bore_mm),
+    quote: numbers.times_the_area(heat.area_ratio(bore_mm, assembly.layers)),
     ending: " the area of the inner.",
   }
 }

@@ -75,6 +75,12 @@ pub fn temperatures(assembly: Assembly) -> List<F64> {
 
 pub fn thickness_mm(layers: [Layer]) -> F64 { layers.sum(layer => layer.mm) }
 
+// A pipe's diameter just outside the layers `within`. If there are none, that's its bore.
+pub fn diameter_mm(bore_mm: F64, within: [Layer]) -> F64 { bore_mm + 2.0 * thickness_mm(within) }
+
+// How many times a pipe's inner surface its outer surface is.
+pub fn area_ratio(bore_mm: F64, layers: [Layer]) -> F64 { diameter_mm(bore_mm, layers) / bore_mm }
+
 fn layer_resistances(assembly: Assembly) -> List<F64> {
   List.filled_by(assembly.layers.size, at => {
     layer_resistance(assembly.shape, assembly.layers[at], thickness_mm(assembly.layers[..at]))

@@ -15,6 +15,12 @@ test "a pipe matches a calculation by hand" {
   expect rounded(temperatures(lagged_pipe()), 1) == "320.0 309.5 309.5 18.7 5.0"
 }
 
+test "a pipe's diameter grows by twice each layer, and its area with its diameter" {
+  layers = lagged_pipe().layers
+  expect [0, 1, 2].map(count => diameter_mm(50.0, layers[..count])) == [50.0, 55.0, 115.0]
+  expect area_ratio(50.0, layers) == 2.3
+}
+
 test "heat flows inward when the outside is hotter" {
   wall = Assembly { ..house_wall(), outer: fluid(49, 20.0) }
   expect rounded(temperatures(wall), 1) == "20.0 21.0 46.0 48.5 49.0"

@@ -33,7 +33,9 @@ pub fn resistance_ratio(ratio: F64) -> Text {
 }
 
 // How many times one area another is, to one decimal place.
-pub fn area_ratio(ratio: F64) -> Text { (round_half_up(ratio * 10.0) / 10.0).to_fixed(1) }
+pub fn times_the_area(ratio: F64) -> Text {
+  "{(round_half_up(ratio * 10.0) / 10.0).to_fixed(1)} times"
+}
 
 // Sums of decimals can come out as 0.30000000000000004.
 pub fn tidy(length: F64) -> Text { length.round_to(9).without_exponent() }
@@ -50,4 +52,5 @@ expect resistance_ratio(9.94) == "9.9" and resistance_ratio(99.4) == "99"
 expect resistance_ratio(100.0) == "100" and resistance_ratio(144.6) == "140"
 expect resistance_ratio(994.0) == "990" and resistance_ratio(996.0) == "1,000"
 expect resistance_ratio(124.99999999999997) == "130" and resistance_ratio(1.25e6) == "1,300,000"
-expect area_ratio(6.0) == "6.0" and area_ratio(1.149) == "1.1" and area_ratio(23.0 / 20.0) == "1.2"
+expect times_the_area(6.0) == "6.0 times" and times_the_area(1.149) == "1.1 times"
+expect times_the_area(23.0 / 20.0) == "1.2 times"

@@ -30,21 +30,14 @@ pub view PipeEnd(assembly: Assembly) {
       </g>
     </svg>
     <div>
-      <p>"Outer diameter " <b>"{numbers.tidy(outer_mm(assembly, bore_mm))} mm"</b></p>
+      <p>
+        "Outer diameter " <b>"{numbers.tidy(heat.diameter_mm(bore_mm, assembly.layers))} mm"</b>
+      </p>
       <p>
         "The " <span class="part-outer">"outer surface"</span> " has "
-        <b>{times_the_area(assembly, bore_mm)}</b>
+        <b>{numbers.times_the_area(heat.area_ratio(bore_mm, assembly.layers))}</b>
         " the area of the " <span class="part-inner">"inner"</span> "."
       </p>
     </div>
   </div>
-}
-
-// How the outer surface compares with the inner, as in "7.0 times".
-pub fn times_the_area(assembly: Assembly, bore_mm: F64) -> Text {
-  "{numbers.area_ratio(outer_mm(assembly, bore_mm) / bore_mm)} times"
-}
-
-fn outer_mm(assembly: Assembly, bore_mm: F64) -> F64 {
-  bore_mm + 2.0 * heat.thickness_mm(assembly.layers)
 }

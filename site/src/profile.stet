@@ -62,10 +62,10 @@ fn trace_layers(assembly: Assembly, faces: [Point]) -> List<Point> {
 }
 
 // How much of a layer's drop has happened at this fraction of the way through it. In a pipe that
-// goes by the logarithm of the radius.
+// goes by the logarithm of the diameter.
 fn share_of_drop(assembly: Assembly, layer: Int, depth: F64) -> F64 {
   :pipe(bore_mm) = assembly.shape else return depth
-  growth = assembly.layers[layer].mm / (bore_mm / 2.0 + heat.thickness_mm(assembly.layers[..layer]))
+  growth = 2.0 * assembly.layers[layer].mm / heat.diameter_mm(bore_mm, assembly.layers[..layer])
   (growth * depth).log1p() / growth.log1p()
 }
 

@@ -78,7 +78,7 @@ fn slab_edges(assembly: Assembly) -> List<F64> {
 // Rings are to scale, except that the thinnest are widened until they can be seen. The working's
 // sliders can make a bore too narrow to see as well, and then the rings make room for it.
 pub fn ring_radii(assembly: Assembly, bore_mm: F64) -> List<F64> {
-  scale = pipe_radius / (bore_mm / 2.0 + heat.thickness_mm(assembly.layers))
+  scale = 2.0 * pipe_radius / heat.diameter_mm(bore_mm, assembly.layers)
   widths = assembly.layers.map(layer => max(layer.mm * scale, thinnest_ring))
   squeeze = min(1.0, (pipe_radius - least_bore_radius) / widths.sum())
   List.filled_by(widths.size + 1, at => pipe_radius - widths[at..].sum() * squeeze)

@@ -1,6 +1,6 @@
 // The working behind a card's answer, written as a student would write it.
 import fields
-import ./assembly { Assembly, Part, Shape }
+import ./assembly { Assembly, Layer, Part, Shape }
 import ./heat
 import ./numbers { tidy }
 
@@ -8,14 +8,14 @@ pub data Step { id: Text, part: Part, name: Text, sum: Text, resistance: Text, d
 pub Step is fields.Fields
 
 pub fn steps(assembly: Assembly) -> List<Step> {
-  (shape, depth_mm) = (assembly.shape, heat.thickness_mm(assembly.layers))
+  shape = assembly.shape
   var steps = List<Step>()
-  steps.push(step(assembly, 0, :inner, Part.inner.title, surface_sum(shape, assembly.inner.h, 0.0)))
+  steps.push(step(assembly, 0, :inner, Part.inner.title, surface_sum(shape, assembly.inner.h, [])))
   for at, layer in assembly.layers {
     steps.push(step(assembly, at + 1, :layers, layer.material.label, layer_sum(assembly, at)))
   }
 
-  outer_sum = surface_sum(shape, assembly.outer.h, depth_mm)
+  outer_sum = surface_sum(shape, assembly.outer.h, assembly.layers)
   steps.push(step(assembly, steps.size, :outer, Part.outer.title, outer_sum))
   steps
 }
@@ -38,14 +38,15 @@ fn step(assembly: Assembly, position: Int, part: Part, name: Str, sum: Str) -> S
   Step { id: "{position}", part, name, sum, resistance: numbers.significant(resistance, 3), drop }
 }
 
-fn surface_sum(shape: Shape, h: F64, depth_mm: F64) -> Text {
+fn surface_sum(shape: Shape, h: F64, within: [Layer]) -> Text {
   :pipe(bore_mm) = shape else return "1 / {h}"
-  "1 / ({h} × π × {tidy((bore_mm + 2.0 * depth_mm) / 1000.0)})"
+  "1 / ({h} × π × {tidy(heat.diameter_mm(bore_mm, within) / 1000.0)})"
 }
 
 fn layer_sum(assembly: Assembly, at: Int) -> Text {
   layer = assembly.layers[at]
   :pipe(bore_mm) = assembly.shape else return "{tidy(layer.mm / 1000.0)} / {layer.k}"
-  diameter = bore_mm + 2.0 * heat.thickness_mm(assembly.layers[..at])
-  "ln({tidy(diameter + 2.0 * layer.mm)} / {tidy(diameter)}) / (2π × {layer.k})"
+  inner_mm = heat.diameter_mm(bore_mm, assembly.layers[..at])
+  outer_mm = heat.diameter_mm(bore_mm, assembly.layers[..at + 1])
+  "ln({tidy(outer_mm)} / {tidy(inner_mm)}) / (2π × {layer.k})"
 }
