@@ -1,6 +1,7 @@
 import test_tabs { BoundingBox, css, open_tab, wait }
 import ./dealer
 import ./hand { Hand }
+import ./lifting { lift_card }
 import ./mistakes { Mistake }
 import ./pupil { file_all, working_of }
 import ./sorts { filed_under, hand_of }
@@ -138,15 +139,8 @@ test "nothing that a student was doing to one hand carries over to a hand that r
       tab.click(working_of(9))
       tab.type("Inner h", "0")
     }
-    :dragging => {
-      tab.point_at(css(".deck .face"), 140.0, 80.0)
-      tab.pointer_down()
-      tab.point_at(css(".pile.part-inner ul"), 100.0, 60.0)
-    }
-    :carrying_by_keys => {
-      tab.focus(css(".deck li > button"))
-      for key in ["space", "right"] { tab.press(key) }
-    }
+    :dragging => lift_card(tab, :mouse, :inner)
+    :carrying_by_keys => lift_card(tab, :keys, :inner)
   }
 
   wait(200ms)
