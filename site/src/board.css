@@ -58,8 +58,6 @@
   kbd { display: none }
 }
 
-.hand-in { display: grid; gap: 0.9rem; margin-top: 0.3rem; outline: none }
-
 @media (max-width: 62rem) {
   .board { grid-template-columns: repeat(3, minmax(0, 1fr)) }
   .deck { position: static; grid-column: 1 / -1; justify-self: center; width: min(100%, 19rem); padding: 0 0 0.5rem }

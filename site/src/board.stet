@@ -1,12 +1,11 @@
 // The deck and the three piles, while a hand is being sorted.
-import browser
 import icons { Icon }
 import extra/sortable
 import widgets/shortcuts
-import widgets/toasts
 import ./assembly { Part }
 import ./card { Card }
 import ./card_face { CardFace, Givens }
+import ./hand_in { HandIn }
 import ./keys
 import ./pile { Pile }
 import ./section { Section }
@@ -35,15 +34,16 @@ pub view Board() {
     index => spoken_name(@cards[index], index),
     on.move: drop_card(value),
   )
+  live is_lifted = @board.holding is not none
 
   // A key that filed a lifted card would leave the board still carrying it.
   fn is_held_back(key: KeyEvent) -> Bool {
-    @board.holding is not none and keys.commands.any(it => it.keys == shortcuts.keys_of(key))
+    @is_lifted and keys.commands.any(it => it.keys == shortcuts.keys_of(key))
   }
 
   <div
     class="board"
-    class.holding={@board.holding is not none}
+    class.holding={@is_lifted}
     on.keydown={if is_held_back(event) { event.stop_propagation() }}
   >
     <section class="deck" class.stacked={study.deck.size > 1} class.spent={study.deck.is_empty()}>
@@ -55,7 +55,7 @@ pub view Board() {
         view row(index) { <LooseCard index={index}/> }
       </sortable.Column>
       if study.deck.is_empty() {
-        <HandIn is_lifted={@board.holding is not none}/>
+        <HandIn is_lifted={@is_lifted}/>
       } else {
         <FileButtons/>
       }
@@ -107,61 +107,5 @@ view FileButtons() {
         <kbd>"{Int(part) + 1}"</kbd>
       </button>
     }
-  </div>
-}
-
-// The box takes the focus and not its button, so that one Enter too many doesn't mark the hand.
-view HandIn(is_lifted: Bool) {
-  var began_lifted = false
-  var ended_lifted = false
-
-  // The board sends a lifted card back at any click, before the button hears of it.
-  fn watch_clicks() {
-    window.on_click(_ => @ended_lifted = is_lifted, capture: true)
-  }
-
-  // It's a toast since a card that goes back can scroll the button out of sight. Having a button
-  // lets it be taken down, so that it isn't left over the marks.
-  action refuse(after: Duration = 0s) {
-    restart if running
-
-    await sleep(after)
-    _ = await toasts.show_with_button(
-      "Nothing was marked, because a card was still lifted. Check the piles, and press again.",
-      "OK",
-      kind: :warning,
-    )
-  }
-
-  // A lifted card can be drawn in one pile while it's filed in another. It may be let go before the
-  // click comes, or no click may come, so the start of a press counts too.
-  fn begin_press() {
-    @began_lifted = is_lifted
-
-    // A toast that came up under the finger could be dismissed by the same tap.
-    if is_lifted { refuse(after: 500ms) }
-  }
-
-  fn end_press() {
-    if @began_lifted or @ended_lifted {
-      @began_lifted = false
-      refuse()
-    } else {
-      refuse.stop()
-      study.mark()
-    }
-  }
-
-  <div class="hand-in" tabindex="-1" autofocus>
-    <p>"Every card is filed. You can still move them, but a hand is marked only once."</p>
-    <button
-      class="primary"
-      on.mount={watch_clicks()}
-      on.pointerdown={begin_press()}
-      on.keydown={if event.key is " " | "Enter" and not event.repeat { begin_press() }}
-      on.click={end_press()}
-    >
-      "Mark my sort"
-    </button>
   </div>
 }

@@ -120,6 +120,16 @@ test "a card that's lifted in the middle of a press stops it too" {
   expect tab.count(css(".score, .mark")) == 0 and tab.is_visible(still_lifted)
 }
 
+test "a click elsewhere that sends a lifted card back doesn't stop the next press" {
+  set_time_limit(2m)
+  tab = open_with_misfiled_house()
+  lift_house(tab, :keys)
+  tab.click(css(".question h2"))
+  wait(600ms)
+  press_mark(tab, :screen_reader, () => {})
+  expect tab.texts(css(".score")) == ["8 of 9 right"]
+}
+
 // The button is at the foot of the screen, just where the reason will be.
 test "on a phone, the card that went back and the reason are both in sight after a slow tap" {
   set_time_limit(2m)

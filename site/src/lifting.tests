@@ -8,7 +8,8 @@ pub type Lift = keys | tapped_handle | mouse | finger
 // further right. A tapped handle only lifts it where it is.
 pub fn lift_card(tab: BrowserTab, lift: Lift, to: Part, from: Part? = none) {
   row = if from is some(pile) { ".pile.part-{pile.name} li:first-child" } else { ".deck li" }
-  (face, handle, target) = (css("{row} .face"), css("{row} > button"), css(".pile.part-{to.name} ul"))
+  (face, handle, target) =
+    (css("{row} .face"), css("{row} > button"), css(".pile.part-{to.name} ul"))
   match lift {
     :keys => {
       tab.focus(handle)
