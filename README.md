@@ -1,280 +1,229 @@
 # What Slows the Heat
 
-A sorting exercise for students of heat transfer. You file nine walls, pipes and windows by what
-resists heat most, and the page works out which rule you were really using.
+This page is a sorting exercise for students of heat transfer, who often assume that the thickest
+layer matters most. You file nine walls, pipes and windows by what resists heat most, and the page
+works out which rule you were really using. It has no server, and keeps your results in the browser.
+
+## Start it and play a hand
+
+You need Stet, and node 22.15 or later. Run this in the project's folder, and then open
+http://127.0.0.1:8080.
+
+    stet run --watch
 
 1. Drag each card to the **inner surface**, the **solid layers** or the **outer surface**. The
    buttons under the deck do the same, and so do the keys 1, 2 and 3.
-2. Press **Mark my sort**. The page compares the whole sort with the correct rule and with seven
-   mistaken ones, and draws where the temperature drops on every card. A marked pipe also shows its
-   rings, its outer diameter, and how many times the inner area its outer area is. A wrong card
-   that's down to a misconception says what on it led you astray.
+2. Press **Mark my sort**. The page compares your sort with the correct rule and with seven mistaken
+   ones, and draws where the temperature drops on every card.
 3. Open **See the working** for a card's sums, and for sliders that change a copy of its numbers.
-   There a pipe's rings, diameter and areas follow the sliders.
-4. Deal the next hand, which is chosen to tell your three likeliest mistakes apart, and to test
-   each mistake that you haven't yet overcome.
-5. Finish, with two hands in a row of at least 8 right and no mistake open. **Progress** keeps the
-   finish, to show to a teacher.
+4. Press **Deal the next hand**, and go on until you finish. **Progress** keeps the finish, to show
+   to a teacher.
 
-There's no server. Your hand and your results are kept in the browser.
+For example, press 2 nine times, which files every card under the layers, and mark the sort. The
+page names the mistake: "Only solids resist heat."
 
-The page is written in Stet, whose pages are experimental. It has only been tried in Chromium.
+### One card, worked
 
-    stet run --watch    # serves the page
-    stet test           # runs the tests, some of them in Chromium; --scripts adds contrast themes
-    stet prove          # proves the claims
-    stet release        # writes the site to site/dist
+A granite barn wall has still air inside (h = 8), 100 mm of granite (k = 2.8) and a strong wind
+outside (h = 50). A surface resists by 1/h, and a layer by its thickness in meters over its k.
 
-## What led the student astray
+| Part | Sum | Resistance, m²·K/W |
+|-|-|-|
+| Inner surface | 1 / 8 | 0.125 |
+| Solid layers | 0.1 / 2.8 | 0.036 |
+| Outer surface | 1 / 50 | 0.020 |
 
-A wrong card is *down to* a misconception if the hand's diagnosis names it, and it would file the
-card just where the student did. The card then has a line under its mark, with the misconception in
-its usual words and what on this card was misleading.
+The largest is the first, so the card goes under the **inner surface**, however thick the stone looks.
+With 600 mm of granite the layers resist by 0.214, and win. **Formulas** has the sums for a pipe.
 
-| Misconception | The line quotes |
-|-|-|
-| The thickest layer matters most | the thickest layer and its thickness, as thick enough or too thin |
-| A poor conductor always wins | the layer with the lowest k and that k, as poor enough or too good |
-| Only solids resist heat | the h of the surface that's the answer |
-| The side with the lowest h always wins | both values of h |
-| A bigger h resists more | both values of h |
-| Heat is held up on the hot side | both temperatures |
-| A pipe is just a rolled-up wall | the ratio of the areas, as the card prints it |
+## What's proved, in short
 
-- Where layers tie, the innermost is quoted.
-- A pipe's line also says which part would resist most if it were flat. A pipe whose two largest
-  resistances would then be equal is never dealt. If a saved hand has one, it keeps its score and
-  diagnosis, and its line says that the two would tie.
-- Where the diagnosis is a tie, a card has a line for each of those misconceptions that it's down to.
-  Where it's only a hint, the line says "may".
-- No other card has a line. So a slip that happens to match some rule which the diagnosis doesn't
-  name has none, and nor has any card when no mistaken rule stands out.
-- Each twin has its own line. Cards that are side by side keep their drawings level.
-- The lines are worked out from the marked hand, and aren't saved. So a hand that was marked before
-  there were lines has them too, and the sliders leave them alone.
+It's proved that every card has one clear answer by its calculated resistances, that a hand is marked
+once, and that a mistake is named only if it explains more of the sort than the correct rule does. So
+are the rules for overcoming mistakes and finishing. Every deal is checked to separate the likeliest
+mistakes.
 
-## Twins, overcoming and finishing
+The proofs cover the rules, and not the screen. The formulas themselves are only tested. So are
+dragging, the keys, saving, and all the words, numbers and drawings that the page shows.
 
-**Twins.** Every hand has two pairs of twins, and no other repeated title. Twins have the same title
-and different answers, and differ in just one way: a layer's thickness, a layer's material with its
-k, or one side's fluid with its h. A hand's two pairs use different ways. Nothing points them out
-until they're marked. Then a pair is shown together, among the wrong cards if either is wrong, with
-the difference picked out and a sentence on how it moved the answer.
+## The rules
 
-**Overcoming a mistake.** A card *tests* a mistake if that mistake would file it wrongly.
+Only what's marked *proved* or *checked* holds for every input. The rest is at most tested. *Checked on
+every deal* means that the dealer tries hands until one passes, and it's proved that no other is dealt.
+A card *tests* a mistake if that mistake would file it wrongly.
+
+### Cards (card.stet, heat.stet)
+
+- *Proved:* a card's answer resists at least 1.5 times as much as each other part. No card with such a
+  lead is discarded as a near tie, if its resistances are between 10⁻¹² and 10¹². A saved card's lead is
+  *checked on every load*.
+- *Proved:* the resistances depend only on the card's own diameter, thicknesses, h and k. So correcting
+  a k in materials.stet doesn't change a card that has been dealt.
+- The formulas agree with sums by hand, and with a second calculation on all that the catalog can draw.
+- A card prints the same numbers in the deck, in a pile and once it's marked.
+- "Solid layers" means all of them together, including a window's thin gap of trapped air.
+- No dealt card has a face above 100 °C against still, flowing or sea water. A saved hand or the sliders
+  can show one.
+
+### Dealing (dealer.stet, chooser.stet, twins.stet)
+
+- *Proved:* the three likeliest mistakes are those that match the most placements of the last sort, with
+  the earlier ranking breaking ties. A mistake that was named alone is among them.
+- *Checked on every deal:* any two of those three and the correct rule disagree on at least two cards.
+  Every mistake is tested by at least one card, and every open one by two.
+- *Checked on every deal:* if the cards were flat, each would have one part that resists most, and on
+  at least one card it wouldn't be the answer. A lead of a billionth or less counts as a tie. It's only
+  tested that this finds the ties that a sum by hand would.
+- *Checked on every deal:* a hand has seven titles, and two pairs of *twins* that differ in different
+  ways. Twins have one title and different answers, and differ only in a layer's thickness, a layer's
+  material with its k, or one side's fluid with its h.
+- Twins' fluids are two different fluids at one temperature. Seventeen scenes can be twins, with a wall,
+  a pipe and a window for each way, and each is also dealt alone, in either form.
+- A hand has every kind of card and at least two for each pile, and seldom repeats the last hand's
+  scenes. The dealer finds one for any three likeliest mistakes, with none open or all seven.
+- *Proved:* cards are dealt in the order that a shuffle left them. It's only tested that the deck keeps
+  that order, and that no place or pair of places favors an answer or a twin.
+- *Proved:* every hand's seed is a random number, out of a billion, that the page has just drawn. Chance
+  can still repeat a card.
+- Nothing points out twins until they're marked. So a screen reader hears every card's place in the
+  deal, as in "Garden hose, card 3".
+
+### Marking (hand.stet, session.stet, hand_in.stet)
+
+- *Proved:* filing and marking never change a hand's cards. Marking succeeds just when every card is
+  filed and the hand hasn't been marked. The only move left is then to deal the next hand, which doesn't
+  lose, change or repeat a result.
+- A press of **Mark my sort** that begins or ends while a card is lifted marks nothing, and a notice
+  says why. The card goes back to its pile, unless it's being dragged.
+- An open working or a lifted card never carries over to another hand.
+
+### The diagnosis (diagnosis.stet, mistakes.stet)
+
+- *Proved:* a mistake is named just when it matches more of the nine placements than the correct rule
+  does, matches at least seven, and no other matches more. So ties are all named, and a perfect sort has
+  none. Asking for seven means that guesses are seldom given a name.
+- Each hand is diagnosed by itself, whatever came before.
+- A lead of one card is called a *hint*. One slip gives a hint if that's the only card that tests some
+  mistake, which is true of about one slip in 24 (1,503 of 36,000, over 2,000 first hands). Asking for a
+  lead of two would often leave the mistake about pipes unnamed until the second hand.
+- A mistake's advice, followed to the letter, gives the right pile for the cards that test it, if it's
+  for that shape and has a sum to do. The advice on pipes compares all three parts.
+
+| Mistake | Where it files a card | What a wrong card's line quotes |
+|-|-|-|
+| The thickest layer matters most | the layers, just when one is 20 mm or more | the thickest layer, as thick enough or too thin |
+| A poor conductor always wins | the layers, just when one has a k of 0.3 or less | the lowest k, as poor enough or too good |
+| Only solids resist heat | the layers | the h of the surface that's the answer |
+| The side with the lowest h always wins | the surface with the lower h | both values of h, and if they're equal, that neither is lower |
+| A bigger h resists more | the surface with the bigger h, unless the answer is the layers | both values of h |
+| Heat is held up on the hot side | the hotter surface, unless the answer is the layers | both temperatures |
+| A pipe is just a rolled-up wall | rightly if it's flat, and a pipe as if it were flat | the ratio of the areas, and what would resist most if it were flat |
+
+The middle column is *proved*, except for where the last mistake files a pipe. Where that column leaves
+the surface open, a mistake picks the one that resists more, or the inner if they're equal.
+
+### The feedback (review.stet, blame.stet, clues.stet)
+
+- *Proved:* a card is *down to* a mistake just when it's wrong, the diagnosis names that mistake, and the
+  mistake would file it in the same pile.
+- A card has a line for each mistake that it's down to, and no other. For a hint, the line says "may".
+- *Proved:* the thickest layer and the lowest k are found correctly, and a tie goes to the innermost. A
+  card that's down to either mistake, and isn't under the layers, has the layers as its answer.
+- A wrong card's mark says how many times as much the answer resists, to two significant figures. From
+  100 up, a half rounds up.
+- Only once it's marked, a pipe shows its rings, its outer diameter in full, and the ratio of its areas
+  to one decimal place, with a half rounding up.
+- The working's drawings and figures follow its sliders. The marked card, its lines and the results don't.
+- Marked twins are shown together, with their difference picked out and a sentence on how it moved the
+  answer, and a screen reader names each by that difference. Twins with a wrong card come first, and
+  twins that are both right come last.
+- Cards that are side by side keep their drawings level.
+- With a dark or a light contrast theme, every picked-out phrase can be read and still stands out.
+
+### Overcoming and finishing (standing.stet, finishing.stet)
+
+These are all *proved*. They leave out hands from before there was a finish, which are under Saving.
 - Whenever a diagnosis names a mistake, even as a hint or in a tie, it's *open* with a count of 0.
 - At each later marking, the count returns to 0 if any card that tests it is filed where the mistake
-  would file it. Otherwise each card that tests it and is filed right adds 1.
-- At 4 or more it's *overcome*, and stays so unless it's named again.
-- Every hand has at least two cards that test each open mistake.
-- Progress and the feedback list each mistake that has ever been named, and no other.
+  would file it. Otherwise each card that tests it and is filed right adds 1. At 4 or more it's
+  *overcome*, and stays so unless it's named again.
+- A student finishes at the first marking that leaves no mistake open, if that hand and the one before
+  it each have at least 8 right. The finish gives the hands taken, the cards right in them and the
+  mistakes overcome. No later hand changes it.
+- A hand counts once, when it's marked.
+- Nobody finishes on a hand in which all nine cards are where one mistake files them. Nobody finishes on
+  one in which each twin shares its partner's pile, or on the hand after it.
+- Two perfect hands in a row are always enough.
 
-**Finishing.** A student finishes at the first marking that leaves no mistake open, if that hand and
-the one before it each have at least 8 right. Until then the feedback says what's still needed. The
-finish gives the hands taken, the cards right in them and the mistakes overcome. Play can go on, but
-the finish stays in Progress as it was until the student starts over.
+Showing all this is only tested. Progress and the feedback list each mistake that has ever been named,
+and no other. The feedback says what's still needed, and celebrates the finish on the hand that earned
+it. The finish has no name or date, and stays in Progress until the student starts over.
 
-**Hands that were dealt before there was a finish** open the mistakes that they name, and are
-included in the finish's totals. They do nothing else toward overcoming or finishing.
+### Saving (study.stet, old_saves.stet)
 
-## The rules that it keeps
-
-Two gaps apply to all of these.
-- The proofs cover the rules, and not the screen. It's only tested that a drag or a press makes the
-  move that the student meant, and that the piles, score and diagnosis are shown as they were worked
-  out.
-- A mistaken rule means the page's version of it, which picks one pile even in a tie. A student with
-  the same misconception may pick another, and so go uncaught. That can't happen with the mistake
-  about pipes, since no card is dealt on which it has a tie.
-
-**Every dealt card has one clear answer** (card.stet).
-- Proved: on any card that can exist, the answer's calculated resistance is at least 1.5 times that
-  of each other part. That includes twins. A card with such a lead is never taken for a near tie, as
-  long as its resistances are between 10⁻¹² and 10¹².
-- Checked on every load: a saved card still has a clear answer.
-- Only tested: that the resistances are calculated correctly. The tests use sums done by hand, and a
-  second calculation, which reads its numbers off the screen and is also run on every set of numbers
-  that the catalog can draw.
-- Only tested, on all those sets of numbers: no face is above 100 °C against still, flowing or sea
-  water. A saved hand or the sliders can still show one.
-
-**Each card is marked once** (hand.stet, session.stet, app.stet).
-- Proved: filing and marking never change a hand's cards. Marking succeeds just when every card is
-  filed and the hand hasn't been marked. After that, the only move left is to deal the next hand,
-  which doesn't lose, change or repeat a result.
-- Proved: **Start over** does nothing until the student has confirmed it.
-- Checked by the compiler: only session.stet can assign a session's hand, and the page saves only to
+- *Proved:* **Start over** does nothing until the student has confirmed it.
+- *Checked by the compiler:* only session.stet can assign a session's hand, and the page saves only to
   make a move, to keep its first hand or to start over.
-- Only tested: that a hand is marked just as it's shown. A press of **Mark my sort** that begins or
-  ends while a card is lifted marks nothing, and a notice says why. The card goes back to its pile,
-  unless it's being dragged. The tests lift a card by the keys, a tap on its handle, a mouse and a
-  finger, and press with a mouse, a finger, Enter, Space and a screen reader's bare click.
-- Only tested: the saving itself, in study.stet. So it's only tested that reloads, a second tab and
-  erased storage don't bring marked cards back, that a press in an out-of-date tab does nothing, and
-  that a save which can't be read is left alone until the student agrees to erase it.
-- If a marking can't be saved, a reload does bring the hand back, to be marked again.
+- Reloads, a second tab and erased storage don't bring marked cards back or count a hand twice. A press
+  in an out-of-date tab does nothing.
+- A hand is marked even if that can't be saved, with a notice. A reload then brings back the last hand
+  that was saved, which can be marked again.
+- If the save can't be read, as after a rollback, the page says so, shows no hand, and leaves the save
+  alone until the student starts over.
+- Earlier hands' results are saved, but the current hand's marks and lines are worked out afresh at each
+  load. So a change to the formulas would reach it. `stet check` refuses one if a saved card might lose
+  its clear answer, but not just because the answer would differ.
 
-**It's marked from the numbers that the student saw** (heat.stet).
-- Proved: a card's resistances depend only on its own diameter, thicknesses, h and k. So correcting
-  a k in materials.stet doesn't change the answer to a card that has been dealt.
-- Only tested: that the page prints those numbers in the deck, in a pile and on the marked card, that
-  the sliders leave them alone, and that a card from the first version, which saved no k, gets the
-  one that it showed.
-- Only tested: that a marked pipe's outer diameter and areas come from those numbers too, whatever is
-  done with the sliders, and that an unmarked card shows neither.
-- Only tested: that an open working or a lifted card never carries over to another hand.
-
-**A misconception is named only when it explains more placements than the correct rule**
-(diagnosis.stet, mistakes.stet).
-- Proved: every mistake in a diagnosis matches more of the placements than the correct rule does,
-  and a perfect sort is never diagnosed with one. In a hand of nine, such a mistake is named just
-  when it also matches at least seven, and no other matches more.
-- Proved: each mistake except the one about pipes blames the layers just when its lesson says,
-  including at exactly 20 mm and at a k of 0.3. When a mistake about h or the hot side blames a
-  surface, it's the one that its lesson says. The mistake about pipes gets every flat card right.
-- Only tested: the rest of where each mistake files a card, including where the mistake about pipes
-  files a pipe. So are the lessons' words, and which diagnoses are called hints.
-- Only tested: that a mistake's advice, followed to the letter, gives the right pile. It's tried on
-  every card in the catalog that the mistake gets wrong, if the advice is for that shape and has a sum
-  to do. The advice on pipes compares all three parts, and is also tried on generated pipes.
-
-**A card's line fits the pile where it was filed, and quotes only that card's numbers**
-(blame.stet, clues.stet).
-- Proved: a card is put down to a misconception just when it's wrong, the diagnosis names that
-  misconception, and it would file the card in the same pile. So it's never one that fits the sort no
-  better than the correct rule, or worse than another mistake.
-- Proved: the thickest layer and the layer with the lowest k are found correctly, and a tie goes to
-  the innermost.
-- Proved: a card that's down to thickness is under the layers just when it has a layer of 20 mm or
-  more. Otherwise the layers are its answer. The same goes for a poor conductor, and a k of 0.3 or less.
-- Proved: a card that's down to h or to the hot side is under the surface that the mistake blames: the
-  one with the lower h (unless they're equal), the bigger h or the hotter fluid.
-- Proved: a card that's down to the mistake about pipes is a pipe. What its line says would resist
-  most or tie "if it were flat" is only tested, by exact fractions, on every pipe that the catalog can
-  draw.
-- Only tested: the words, including "may", and the numbers in them, which are checked for each mistake
-  on every card that the catalog can draw. It's also only tested that each card shows its own lines,
-  and only once it's marked, that sliders and reloads leave them alone, and that drawings stay level.
-
-**The next hand separates the likeliest misunderstandings** (dealer.stet, session.stet).
-- Checked on every deal: any two of the three likeliest mistakes and the correct rule disagree on at
-  least two cards. Each of the seven mistakes gets at least one card wrong, and each open one at least
-  two. So following the page's version of a mistaken rule never gives a perfect score. It's proved
-  that no hand that fails this check is dealt.
-- Checked on every deal: if the cards were flat, each would have one part that resists most, and on at
-  least one card that part wouldn't be the answer. So a student who treats every pipe as flat never
-  gets nine of nine. It's proved that no hand that fails this check is dealt. A lead of a billionth or
-  less counts as a tie, and it's only tested that this finds the ties that a sum by hand would.
-- Proved: the three likeliest are those that match the most placements of the last sort, with the
-  earlier ranking breaking ties. A mistake that was named alone is always among them.
-- Only tested: that the dealer finds such a hand, for all 35 sets of three mistakes, with none open
-  and with all seven, that it has every kind of card and at least two for each pile, and that it
-  seldom repeats the last hand's scenes.
-
-**Every hand has two pairs of twins** (twins.stet, dealer.stet).
-- Checked on every deal: the hand has seven titles, and two pairs that differ in different ways. In
-  each pair the answers differ, and the numbers are the same apart from one thickness, one material
-  with its k, or one fluid with its h. It's proved that no hand that fails this check is dealt.
-- Only tested: that 17 scenes can be twins, with a wall, a pipe and a window for each way, that nothing
-  points twins out before marking, and how they're shown afterward. That each is a believable object
-  was only judged by reading catalog.stet.
-
-**A finish is earned** (standing.stet, session.stet).
-- Proved: a marking opens, counts and overcomes each mistake just as the rules above say. It makes a
-  finish just when the rule for finishing is met for the first time. That finish has the totals of all
-  the hands so far and the mistakes overcome, and no later hand changes it.
-- Proved: nobody finishes on a hand in which all nine cards are where one mistaken rule files them.
-  Nobody finishes on one in which each twin is in the same pile as its partner, or on the hand after it.
-- Proved: two perfect hands in a row are enough, however the student stood before them.
-- Proved: a hand counts once. Filing cards doesn't change where the student stands, and once the hand
-  is marked nothing does until the next marking. Reloads, other tabs and the sliders are only tested.
-- Those rules leave out hands that were dealt before the page had a finish. It's proved that such a
-  hand opens the mistakes that it names and adds to the totals, and does nothing else. Recognizing one
-  in an old save, and opening what that save's earlier hands named, is only tested.
-- Only tested: the list of mistakes, the words on what's still needed, and the finish as it's shown.
-
-**A card's place in the deck says nothing about its answer** (chooser.stet, session.stet).
-- Proved: a hand is dealt with its cards in just the order that a shuffle left them.
-- Only tested: that the session and the deck keep that order, and that neither the shuffle nor the
-  dealer's check favors one. Over 1,000 first hands and 1,000 second hands, no place and no pair of
-  places favors an answer. Over 1,000 first hands, no place favors a twin, and neither twin tends to
-  come first.
-
-**Each hand is drawn afresh,** whether it's the first, the next or a fresh start (app.stet, study.stet).
-- Proved: the dealer's seed is always a random number, out of a billion, that the page has just drawn.
-  It's never a fixed one, or one that was kept from an earlier press.
-- Only tested: that starting over and dealing really show those new cards, and that hands have few
-  cards in common. Nothing stops chance from repeating a card.
-
-With a dark or a light contrast theme, every picked-out phrase can be read and still stands out. That's
-only tested, from the pixels that Chromium draws when it emulates one (test/contrast_themes.py).
-
-The drawings, the labels, the working, dragging and the keys are only tested. Nothing checks the
-typical values of h and k against a reference.
-
-## Choices that the brief left open
-
-- Beating the correct rule isn't enough for a mistake to be named. It also has to be the best fit,
-  and to explain at least seven of the nine cards, so that guesses are seldom given a name. A lead
-  of one card is called a hint, except on the record of hands from before hints were saved. Rules
-  that tie for the best fit are all named.
-- One slip is enough for a hint, if that's the only card that some mistaken rule gets wrong, which is
-  true of about one slip in fifty. Asking for a lead of two cards would often leave the mistake about
-  pipes unnamed until the second hand.
-- A hand is marked even if that can't be saved, with a notice, so that the page works where storage
-  is full or blocked. A reload then brings back the last hand that was saved, which can be marked
-  again. A browser crash can also lose a minute of saves.
-- No answer is saved. The hand on the screen is marked afresh from its numbers at each load, so a
-  change to the formulas would reach it. `stet check` refuses such a change if a saved card might
-  lose its clear answer, but not just because the answer would be different. Earlier hands' results
-  are saved as they were.
-- If the saved session can't be read, as after a rollback, the page says so and shows no hand until
-  the student starts over.
-- Each hand is diagnosed by itself. Earlier hands only break ties in choosing what to deal next, and
-  decide which mistakes are open.
-- A page from before the finish can't read a newer session. If one is still open in a tab, it asks for
-  a reload, where it would otherwise save the session without its finish.
-- Before marking, a screen reader hears every card's place in the deal, as in "Garden hose, card 3",
-  since numbering only twins would point them out. Afterward a twin is named by its difference.
-- Twins that differ in a fluid have two different fluids at one temperature, and never just two values
-  of h. A scene that can be twins is also dealt alone, in either form.
-- Among marked cards, twins with a wrong card come first, and twins that are both right come last.
-- The finish is celebrated in the feedback on the hand that earned it. It has no name or date on it.
-- Where a mistaken rule can't choose between two surfaces that resist equally, it picks the inner.
-- Where "The side with the lowest h always wins" meets two equal values of h, the card's line says that
-  neither is lower.
-- A wrong card's mark says how many times as much the answer resists. From 100 up that's rounded to
-  two significant figures, as in 76,000, and a half goes up.
-- A pipe's outer diameter is printed in full, as the working's sums use it. Only the ratio of its
-  areas is rounded to one decimal place, and a half goes up.
-- "Solid layers" means all of the layers together, including a window's thin gap of trapped air.
+Older saves still open.
+- A card that was saved without its k gets the one that it showed. A result that was saved without saying
+  whether it was a hint isn't called one.
+- A saved pipe that would tie if it were flat keeps its score and diagnosis, and its line calls it a tie.
+- *Proved:* a hand that was dealt before there was a finish opens the mistakes that it names and adds to
+  the finish's totals, and does nothing else. Recognizing one, and opening what that save's earlier hands
+  named, is only tested.
+- A page from before the finish can't read a newer save, so it asks for a reload and can't drop the finish.
 
 ## Limits
 
-- Radiation is left out, and each h is to be taken as printed. A real surface that's very hot
-  radiates too, and so resists less than it does on its card. On a furnace door's face at 455 °C,
-  radiation alone gives an h of about 29, where the card may say 5. Formulas tells the student that
-  it's left out.
-- The finish is kept only in the student's browser. Someone who edits what's saved there can forge one.
-- The flow is steady. The values of h and k are typical ones for teaching, and aren't for design.
+- A mistake means the page's version of it, which picks one pile even in a tie. A student who holds it a
+  little differently may go uncaught. One for whom "thick" starts well away from 20 mm is often given
+  another diagnosis, or none.
+- Below 100, a mark's ratio can round an exact half down, as in 1.7 for 1.75.
+- Radiation is left out, as Formulas tells the student, and each h is to be taken as printed. On a furnace
+  door's face at 455 °C, radiation alone would give an h of about 29, where the card may say 5.
+- The flow is steady. The values of h and k are typical ones for teaching, and aren't for design. Nothing
+  checks them against a reference, or checks that each scene is a believable object.
+- Someone who edits the browser's storage can forge a finish, and a browser crash can lose a minute of saves.
+- Stet's pages are experimental, and this one has only been tried in Chromium.
 
-## The code
+## Working on it
 
-It's all in site/src, with each file's tests and styles beside it.
+The tests need node and Chromium, which is found on PATH or by CHROME_PATH. The one script,
+test/contrast_themes.py, also needs python3.
+
+    stet test --scripts   # runs the tests and the script, in a few minutes
+    stet prove            # proves the claims
+    stet release          # writes the site to site/dist
+
+The code is all in site/src, with each file's tests and styles beside it.
 
 | Job | Files |
 |-|-|
 | The physics | materials, assembly, heat, card |
 | Dealing | round_numbers, scene, catalog, twins, chooser, dealer |
-| Marking and diagnosis | hand, mistakes, diagnosis, standing, session |
-| The page's state, and older saves | study, first_layout |
-| Sorting | board, pile, card_face, section, textures, keys |
+| Marking and diagnosis | hand, mistakes, diagnosis, standing, session, finishing |
+| The page's state, and older saves | study, old_saves |
+| Sorting | board, hand_in, pile, card_face, section, textures, keys |
 | Feedback | verdict, lessons, evidence, review, groups, twin_note, profile, drops, pipe_end, numbers, sums, working, what_if |
 | A wrong card's lines | blame, clues, blame_note |
 | The way to the finish | outlook, mistake_list, certificate |
 | The frame | app, help, progress, start_over, titled_dialog |
+| Helpers for tests | samples (cards), sorts (sorts and hands), staged (the page on a chosen hand), lifting, pupil (a student who reads the screen) |
 
-It uses Stet's look, sortable board, data table, dialogs, toasts, tooltips, shortcuts and icons. The
-lines on a card and the tiles beside the diagnosis aren't data tables, since they're parts of a
-picture, and have to keep their order and their shape on a phone. The list of mistakes is a plain
-list, since it has at most seven lines and no columns to sort.
+Spec functions, `rules_match_lessons`, the pupil's sums and the tests' plain models repeat the code on
+purpose, so don't merge them with it.
+
+The page uses Stet's look, sortable board, data table, dialogs, toasts, tooltips, shortcuts and icons. The
+lines on a card and the tiles beside the diagnosis aren't data tables, since they're parts of a picture,
+and have to keep their order and their shape on a phone. The list of mistakes is a plain list, since it
+has at most seven lines and no columns to sort.
