@@ -58,7 +58,14 @@ pub fn deal(
   var rng = random.new(seed)
   for _ in 0..max_tries {
     cards = chooser.propose(edit rng, suspects, open, recent)
-    if will_do(cards, suspects, open) { return cards }
+    if not will_do(cards, suspects, open) { continue }
+
+    // The card that's wrong if it's taken as flat is one that tests the mistake about pipes.
+    prove any card in cards {
+      Mistake.flat_pipe.is_tested_by(card) and wins_if_flat(Mistake.flat_pipe.pick(card), card)
+    }
+
+    return cards
   }
 
   panic("no hand tells these mistakes apart")
